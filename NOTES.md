@@ -1,0 +1,13 @@
+# Notes
+
+## Open questions
+- **What if a quotation appears more than once in the paragraph that its cue names?** The cue isn't stale, and SPEC.md doesn't cover it. If every appearance needs the same retake, the cue is accepted. Otherwise it's rejected with its candidates, since taking the first could retake the wrong sentence.
+- **Do capitals and dashes count?** SPEC.md only says that wrapping and quotation marks don't. These are ignored too, because a match that's missed in the right paragraph can send a cue to the wrong one.
+
+## Rules that must always hold
+1. No cue is lost. Each one, however malformed, is in the edit list or is rejected with its line number and a reason, and never both.
+2. A cue whose quotation is still in the paragraph it names is never moved.
+3. A stale cue is moved only when exactly one passage matches. If several do, it's rejected and I see them all.
+4. Line wrapping and quotation marks never hide a match.
+5. A retake shows the whole of every sentence that its cues quote from.
+6. The edit list is in reading order, and the narrator never records a sentence twice.
