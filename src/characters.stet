@@ -1,0 +1,59 @@
+// Sorts characters by the part that they play in prose.
+import unicode
+
+pub type Kind =
+  | letter  // a letter or digit, in a script that puts spaces between its words
+  | accent  // a combining mark, which belongs to the character before it
+  | symbol  // anything that stands alone, such as a comma or a Chinese character
+  | space
+  | quotation_mark  // this includes apostrophes
+  | hyphen
+  | soft_hyphen
+  | dash
+  | invisible
+
+pub fn kind(c: Char) -> Kind {
+  if c is 'a'..='z' | 'A'..='Z' | '0'..='9' { return :letter }
+  if c.is_space() { return :space }
+  if is_quotation_mark(c) { return :quotation_mark }
+  if c is '-' | '\u{2010}' | '\u{2011}' { return :hyphen }
+  if c == '\u{ad}' { return :soft_hyphen }
+  if unicode.is_default_ignorable(c) { return :invisible }
+
+  category = unicode.category(c)
+  if category is :dash_punctuation { return :dash }
+  if category is :nonspacing_mark | :spacing_mark | :enclosing_mark { return :accent }
+  if (unicode.is_letter(c) or unicode.is_digit(c)) and not wraps_anywhere(c) { return :letter }
+  :symbol
+}
+
+// Unicode's quotation marks, and the accents, primes and ornaments that people type in their place.
+pub table is_quotation_mark(c: Char) -> Bool {
+  '"' or '\'' or '`' or '\u{b4}'         => true               // typewriter marks and accents
+  '\u{2018}'..='\u{201f}' or '\u{2e42}'  => true               // curly and low marks
+  '«' or '»' or '\u{2039}' or '\u{203a}' => true               // guillemets
+  '\u{300c}'..='\u{300f}' or '\u{301d}'..='\u{301f}' => true   // East Asian marks
+  '\u{fe41}'..='\u{fe44}' or '\u{ff62}' or '\u{ff63}' => true  // their vertical and narrow forms
+  '\u{ff02}' or '\u{ff07}'               => true               // wide typewriter marks
+  '\u{2032}'..='\u{2037}'                => true               // primes
+  '\u{2b9}'..='\u{2bd}' or '\u{2ee}'     => true               // letters that look like apostrophes
+  '\u{275b}'..='\u{2760}' or '\u{276e}' or '\u{276f}' => true  // ornaments
+  else                                   => false
+}
+
+// Whether `c` is from a script whose lines may wrap where there's no space.
+pub fn wraps_anywhere(c: Char) -> Bool {
+  // Unicode gives the Japanese long vowel mark no script of its own.
+  c == 'ー'
+    or unicode.script(c) is :han | :hiragana | :katakana | :hangul | :thai | :lao | :khmer
+      | :myanmar | :tibetan
+}
+
+test "every character that Unicode calls a quotation mark is one" {
+  ranges = unicode.property_ranges("Quotation_Mark") else panic("it's a standard property")
+  for range in ranges.chunks(2) {
+    for code in range[0]..=range[1] {
+      expect Char.of(u32(code)) is some(c) and kind(c) == :quotation_mark
+    }
+  }
+}

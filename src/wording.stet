@@ -1,0 +1,98 @@
+// Finds a quotation in a text, however either one is wrapped, quoted or capitalized.
+import unicode
+import ./characters { Kind }
+
+// How a byte is joined to the one before it.
+pub type Joint =
+  | inside  // they're in the same word
+  | gap     // a word or a punctuation mark starts here
+  | either  // a hyphen came between, which may only have split the word at the end of a line
+
+// What's left of a text without its spaces, quotation marks, dashes and capitals. Each byte has a
+// joint, so that "a part" isn't "apart", and "cat" isn't found in "scatter".
+pub type Wording { pub readonly bytes: List<u8> = [], pub readonly joints: List<Joint> = [] }
+  claim @joints.size == @bytes.size
+
+// What came just before the character that's being read.
+table Behind  | next_letter: Joint {
+  boundary    | :gap
+  word        | :inside
+  soft_hyphen | :inside
+  hyphen      | :either
+}
+
+table advance(behind: Behind, kind: Kind) -> Behind {
+  _                       | :letter               => :word
+  _                       | :accent or :invisible => behind
+  :word                   | :hyphen               => :hyphen
+  :word                   | :soft_hyphen          => :soft_hyphen
+  :hyphen or :soft_hyphen | :space                => :hyphen
+  _                       | _                     => :boundary
+}
+
+// Returns none for the characters that matching ignores.
+fn joint_before(kind: Kind, behind: Behind) -> Joint? {
+  match kind {
+    :letter => behind.next_letter
+    :accent => :inside
+    :symbol => :gap
+    :space | :quotation_mark | :hyphen | :soft_hyphen | :dash | :invisible => none
+  }
+}
+
+// Gives one spelling to texts that differ only in case, or in how an accent or ellipsis was typed.
+fn folded(text: Str) -> Text {
+  unicode.nfc(unicode.fold_full(unicode.nfd(text))).replace("…", "...")
+}
+
+pub fn Wording.of(text: Str) -> Wording {
+  var wording = Wording {}
+  wording.add(text)
+  wording
+}
+
+// Appends a text, which starts a new word.
+pub fn Wording.add(edit self, text: Str) {
+  var behind = Behind.boundary
+  for c in folded(text).chars {
+    kind = characters.kind(c)
+    if joint_before(kind, behind) is some(joint) {
+      @bytes.extend("{c}")
+      @joints.push(joint)
+      @joints.grow_to(@bytes.size, :inside)
+    }
+
+    behind = advance(behind, kind)
+  }
+}
+
+pub fn Wording.is_empty(self) -> Bool { @bytes.is_empty() }
+
+fn Wording.is_word_edge(self, at: Size) -> Bool { at == @joints.size or @joints[at] != :inside }
+
+// Whether the bytes at `at` are whole words, and are divided into words as the quotation is.
+fn Wording.has_joints_of(self, quotation: Wording, at: Size) -> Bool {
+  size = quotation.joints.size
+  if not @is_word_edge(at) or not @is_word_edge(at + size) { return false }
+
+  for index in 1..size {
+    (ours, theirs) = (@joints[at + index], quotation.joints[index])
+    if ours != theirs and ours != :either and theirs != :either { return false }
+  }
+
+  true
+}
+
+// Returns where each match starts, in order. Matches may overlap, as "no no" does in "no no no".
+pub fn Wording.find_all(self, quotation: Wording) -> List<Size> {
+  var starts = List<Size>(), from = 0
+  if quotation.is_empty() { return starts }
+
+  while @bytes[from..].find_bytes(quotation.bytes) is some(offset) {
+    at = from + offset
+    if @has_joints_of(quotation, at) { starts.push(at) }
+    from = at + 1
+  }
+
+  starts
+}
