@@ -1,0 +1,112 @@
+// Divides a paragraph into sentences. A doubtful boundary isn't taken, because a retake that's too
+// long costs a few seconds, while one that's cut short has to be recorded again.
+import unicode
+import ./characters
+
+// These come before a name, so their full stop never ends a sentence.
+const titles = Set.of(
+  word_list(
+    "mr mrs ms mx messrs mme mlle dr prof rev revd fr hon capt cpt cmdr col gen lt maj sgt cpl pvt"
+  ) + word_list("adm det insp supt gov sen rep pres mt v vs cf e.g i.e")
+)
+
+// These can come either in the middle of a sentence or at its end.
+const abbreviations = Set.of(
+  word_list(
+    "st ave rd blvd ft jr sr esq bros co corp inc ltd dept etc al approx vol ch chap fig pp"
+  )
+)
+
+// With a capital, these are very unlikely to be a name, so they settle a doubtful boundary.
+const opening_words =
+  Set.of(word_list("He She It We You They His Her The This That There Then But And When What"))
+
+fn word_list(text: Str) -> List<Text> { text.words().map(word => Text(word)) }
+
+// A place where a sentence might end. In `"Stop!" she said`, the fields hold `"Stop`, `!`, `"` and
+// ` she said`.
+type Ending { before: Str, stops: Str, closers: Str, after: Str }
+
+// Chinese and Japanese have no space after these.
+fn is_wide_stop(c: Char) -> Bool { c is '。' | '！' | '？' }
+
+fn is_stop(c: Char) -> Bool { c is '.' | '!' | '?' | '…' | '؟' | '।' or is_wide_stop(c) }
+
+fn is_alphanumeric(c: Char) -> Bool { unicode.is_letter(c) or unicode.is_digit(c) }
+
+fn Ending.is_wide(self) -> Bool { @stops.chars.any(is_wide_stop) }
+
+// Whether it's an abbreviation, an initial, an ellipsis, or speech that "Anna said" might follow.
+fn Ending.is_doubtful(self, last_word: Str) -> Bool {
+  if @stops == "。" or @stops == "।" { return false }
+  if @stops.contains("..") or @stops.contains("…") { return true }
+  if @stops != "." { return not @closers.is_empty() }
+
+  is_initial = last_word.char_count() == 1 and last_word.chars.all(unicode.is_upper)
+  is_spaced_ellipsis = unicode.split_suffix_where(@before, c => c.is_space()).1.size > 0
+  is_initial
+    or is_spaced_ellipsis
+    or last_word.has('.')
+    or abbreviations.has(last_word.lower_ascii())
+}
+
+fn Ending.ends_sentence(self) -> Bool {
+  (spaces, next) = unicode.split_prefix_where(@after, c => c.is_space())
+  if spaces.is_empty() and not @is_wide() { return false }
+
+  (lead, rest) = unicode.split_prefix_where(next, c => not is_alphanumeric(c) and not is_stop(c))
+  (next_word, _) = unicode.split_prefix_where(rest, unicode.is_letter)
+  first_letter = next_word.chars.first() else return false  // as in "No. 5"
+  if unicode.is_lower(first_letter) { return false }
+
+  (_, last_word) = unicode.split_suffix_where(@before, c => unicode.is_letter(c) or c == '.')
+  if @stops == "." and titles.has(last_word.lower_ascii()) { return false }
+
+  is_new_speech = not @closers.is_empty() and lead.chars.any(characters.is_quotation_mark)
+  not @is_doubtful(last_word) or is_new_speech or opening_words.has(next_word)
+}
+
+// Skips the quotation marks and brackets that close along with the sentence.
+fn skip_closers(text: Str, is_wide: Bool) -> Str {
+  // With no space after the stop, only its shape says whether a mark opens or closes.
+  (_, rest) = unicode.split_prefix_where(text, c => {
+    unicode.category(c) is :close_punctuation | :final_punctuation
+      or (not is_wide and (characters.is_quotation_mark(c) or c is '*' | '_'))
+  })
+
+  // French has a space on both sides of a closing guillemet.
+  (_, next) = unicode.split_prefix_where(rest, c => c.is_space())
+  after = next.strip_prefix("»") else return rest
+  if after.chars.first() is some(c) and not c.is_space() { rest } else { after }
+}
+
+fn first_sentence_size(text: Str) -> Size {
+  var rest = text
+  loop {
+    (_, from_stops) = unicode.split_prefix_where(rest, c => not is_stop(c))
+    if from_stops.is_empty() { return text.size }
+
+    (stops, from_closers) = unicode.split_prefix_where(from_stops, is_stop)
+    rest = skip_closers(from_closers, stops.chars.any(is_wide_stop))
+    ending = Ending {
+      before: text[..text.size - from_stops.size],
+      stops,
+      closers: from_closers[..from_closers.size - rest.size],
+      after: rest,
+    }
+
+    if ending.ends_sentence() { return text.size - rest.size }
+  }
+}
+
+// Each sentence keeps the space before it, so that together they're the whole paragraph.
+pub fn split(paragraph: Str) -> List<Str> {
+  var sentences = List<Str>(), rest = paragraph
+  while not rest.is_empty() {
+    size = first_sentence_size(rest)
+    sentences.push(rest[..size])
+    rest = rest[size..]
+  }
+
+  sentences
+}
