@@ -1,0 +1,95 @@
+// Reads a script, and finds the passages in it that match a quotation.
+import ./lines
+import ./sentences
+import ./wording { Wording }
+
+// The paragraphs are in reading order.
+pub data Script { paragraphs: List<Paragraph> }
+
+pub type Paragraph {
+  pub readonly number: Int,
+  pub readonly wording: Wording,
+  pub readonly sentences: List<Sentence>,
+}
+
+// `text` is as the script has it, and `end` is where the sentence ends in its paragraph's wording.
+pub data Sentence { text: Text, end: Size }
+
+// Whole sentences, from `first` to `last`. All three fields are indexes, not the script's numbers.
+pub data Span { paragraph: Size, first: Size, last: Size }
+
+// One match for a quotation: the sentences that it touches, and where it starts in the wording.
+pub data Passage { span: Span, start: Size }
+
+pub data Error { line: Int, problem: Problem }
+pub type Problem = not_utf8 | unnumbered | out_of_order(number: Int, previous: Int)
+
+pub fn Paragraph.new(number: Int, text: Str) -> Paragraph {
+  var wording = Wording.of(""), found = List<Sentence>()
+  for sentence in sentences.split(text) {
+    wording.add(sentence)
+    found.push(Sentence { text: sentence, end: wording.bytes.size })
+  }
+
+  Paragraph { number, wording, sentences: found }
+}
+
+// Returns the index of the sentence that holds this byte of the wording.
+fn Paragraph.sentence_at(self, at: Int) -> Size {
+  @sentences.partition_point(sentence => sentence.end <= at)
+}
+
+// Returns the index of the paragraph that has this number.
+pub fn Script.find_paragraph(self, number: Int) -> Int? {
+  @paragraphs.find_where(paragraph => paragraph.number == number)
+}
+
+pub fn Script.passages_in(self, index: Size, quotation: Wording) -> List<Passage> {
+  paragraph = @paragraphs[index]
+  paragraph.wording.find_all(quotation).map(start => {
+    first = paragraph.sentence_at(start)
+    last = paragraph.sentence_at(start + quotation.bytes.size - 1)
+    Passage { span: Span { paragraph: index, first, last }, start }
+  })
+}
+
+pub fn Script.passages(self, quotation: Wording) -> List<Passage> {
+  var passages = List<Passage>()
+  for index in 0..@paragraphs.size { passages.append(@passages_in(index, quotation)) }
+  passages
+}
+
+pub fn Script.text_of(self, span: Span) -> Text {
+  sentences = @paragraphs[span.paragraph].sentences[span.first..span.last + 1]
+  sentences.map(sentence => sentence.text).join("")
+}
+
+// Splits a line such as "[12] It rained." into its number and its text.
+fn parse_first_line(line: Str) -> (Int, Str)? {
+  (digits, text) = (try line.strip_prefix("[")).cut(']')
+  (try lines.parse_number(digits), try text)
+}
+
+// Any fault refuses the whole script, since text that was skipped could hold a second match.
+pub fn parse(file: [u8]) -> Script {
+  var numbered = List<(Int, Text)>(), is_in_paragraph = false
+  for index, bytes in lines.split(file) {
+    line = bytes.utf8() else fail Error { line: index + 1, problem: :not_utf8 }
+    if parse_first_line(line) is some((number, text)) {
+      if numbered.last() is some((previous, _)) and number <= previous {
+        fail Error { line: index + 1, problem: :out_of_order(number, previous) }
+      }
+
+      numbered.push((number, Text(text)))
+      is_in_paragraph = true
+    } else if lines.is_blank(line) {
+      is_in_paragraph = false
+    } else if is_in_paragraph {
+      numbered[numbered.size - 1].1.add("\n{line}")
+    } else if not lines.is_comment(line) {
+      fail Error { line: index + 1, problem: :unnumbered }
+    }
+  }
+
+  Script { paragraphs: numbered.map(((number, text)) => Paragraph(number, text)) }
+}
