@@ -1,0 +1,40 @@
+const story = """
+  [1] The tide turned. A gull cried, and a gull answered.
+  [2] The tide
+  turned again. “Row,” said Ann. “Row,” said Ben.
+  [4] The lamp went out.
+  """
+
+// Says how the cue was placed, with each passage as (paragraph index, first sentence index).
+fn placed(number: Int, quotation: Str) -> Text {
+  (name, passages) = match place(script.parse(story), number, Wording.of(quotation)) {
+    :in_place(passage) => ("in place", [passage].list())
+    :moved(passage) => ("moved", [passage].list())
+    :refused(:repeated(candidates)) => ("repeated", candidates)
+    :refused(:ambiguous(candidates)) => ("ambiguous", candidates)
+    :refused(:not_found) => ("not found", List<Passage>())
+  }
+
+  "{name} {passages.map(passage => (passage.span.paragraph, passage.span.first))}"
+}
+
+test "a cue stays in its paragraph, even if others match too" {
+  expect placed(2, "the tide turned") == "in place [(1, 0)]"
+}
+
+test "a stale cue moves to its only match" {
+  expect placed(each(1, 3, 99), "the lamp") == "moved [(2, 0)]"
+}
+
+test "a stale cue with several matches is refused, however near or alike they are" {
+  expect placed(each(3, 4), "the tide turned") == "ambiguous [(0, 0), (1, 0)]"
+  expect placed(4, "'Row,' said") == "ambiguous [(1, 1), (1, 2)]"
+  expect placed(4, "a gull") == "ambiguous [(0, 1), (0, 1)]"
+}
+
+test "a stale cue with no match is refused" { expect placed(1, "the moon") == "not found []" }
+
+test "a quotation that its own paragraph repeats is accepted only if the retake is the same" {
+  expect placed(1, "a gull") == "in place [(0, 1)]"
+  expect placed(2, "Row") == "repeated [(1, 1), (1, 2)]"
+}
