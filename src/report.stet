@@ -1,7 +1,7 @@
 // Writes an edit list as text.
 import ./display { one_line }
 import ./edit_list { EditList, Reason, Rejection, Retake }
-import ./script { Passage, Script, Span }
+import ./script { Passage, Problem, Script, Span }
 import ./sheet { Fault }
 
 table explain_fault(fault: Fault) -> Str {
@@ -11,6 +11,14 @@ table explain_fault(fault: Fault) -> Str {
   :bad_number      => "the first field isn't a paragraph number"
   :no_quotation    => "the quotation is empty"
   :no_correction   => "the correction is empty"
+}
+
+pub fn explain_problem(problem: Problem) -> Text {
+  match problem {
+    :not_utf8 => "the script isn't valid UTF-8"
+    :unnumbered => "expected a paragraph number, such as [12], at the start of the line"
+    :out_of_order(number, previous) => "paragraph {number} can't follow paragraph {previous} (indent the line if it's part of the text)"
+  }
 }
 
 fn explain_staleness(script: Script, number: Int) -> Text {
