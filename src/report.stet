@@ -73,9 +73,11 @@ fn add_rejection(edit out: Text, script: Script, rejection: Rejection) {
 fn summary(list: EditList) -> Text {
   accepted = list.retakes.sum(retake => retake.edits.size)
   moved = list.retakes.sum(retake => retake.edits.count(each => each.is_moved))
-  cues = (accepted + list.rejections.size).with_noun("cue", "cues")
+  rejected = list.rejections.size
+  cues = (accepted + rejected).with_noun("cue", "cues")
   retakes = list.retakes.size.with_noun("retake", "retakes")
-  "{cues}: {accepted} accepted ({moved} moved) in {retakes}, {list.rejections.size} rejected\n"
+  "{cues}: {accepted.with_commas()} accepted ({moved.with_commas()} moved) in {retakes}, "
+    + "{rejected.with_commas()} rejected\n"
 }
 
 pub fn render(script: Script, list: EditList) -> Text {

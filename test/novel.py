@@ -1,0 +1,36 @@
+#!/usr/bin/env python3
+"""Runs the built program on a script as long as War and Peace, with 3,000 cues."""
+import os
+import random
+import re
+import subprocess
+import textwrap
+
+PARAGRAPHS, CUES = 12_000, 3_000
+rng = random.Random(1)
+vocabulary = "the a and of to tide lamp ferry rowed slept don’t well-worn café slowly".split()
+
+# Each paragraph has one phrase of its own, and one sentence that all of them share.
+with open("script", "w", encoding="utf-8") as script:
+    for number in range(1, PARAGRAPHS + 1):
+        filler = " ".join(rng.choices(vocabulary, k=40))
+        text = f"[{number}] Then {filler}. She saw “boat {number}” sink. Nobody slept."
+        script.write(textwrap.fill(text, 72) + "\n\n")
+
+# Two cues in three are stale, so the whole script is searched for them.
+targets = rng.sample(range(1, PARAGRAPHS + 1), CUES)
+with open("sheet", "w", encoding="utf-8") as sheet:
+    for index, target in enumerate(targets):
+        sheet.write(f"{target + index % 3} | saw 'boat {target}' sink | again\n")
+    sheet.write("0 | Nobody slept | again\n")
+
+result = subprocess.run(
+    [os.environ["PROGRAM"], "sheet", "script"], capture_output=True, encoding="utf-8", timeout=120
+)
+assert result.returncode == 1, result.stderr
+
+retaken = re.findall(r"^  Read: She saw “boat (\d+)” sink\.$", result.stdout, re.MULTILINE)
+assert [int(number) for number in retaken] == sorted(targets)
+assert result.stdout.count(", sentence 3: Nobody slept.\n") == PARAGRAPHS
+summary = "3,001 cues: 3,000 accepted (2,000 moved) in 3,000 retakes, 1 rejected\n"
+assert result.stdout.endswith(summary)
