@@ -68,6 +68,23 @@ pub fn Wording.add(edit self, text: Str) {
 
 pub fn Wording.is_empty(self) -> Bool { @bytes.is_empty() }
 
+// What it means for a quotation to match: the bytes are the same, neither end is inside a word, and
+// no word of one is two words of the other.
+pub spec fn Wording.matches_at(self, quotation: Wording, at: Int) -> Bool {
+  end = at + quotation.bytes.size
+  at < end
+    and appears_at(@bytes, quotation.bytes, at)
+    and @joints[at] != :inside
+    and (end == @bytes.size or @joints[end] != :inside)
+    and every index in 1..quotation.bytes.size {
+      not is_clash(@joints[at + index], quotation.joints[index])
+    }
+}
+
+pub spec fn is_clash(a: Joint, b: Joint) -> Bool {
+  (a is :inside and b is :gap) or (a is :gap and b is :inside)
+}
+
 fn Wording.is_word_edge(self, at: Size) -> Bool { at == @joints.size or @joints[at] != :inside }
 
 // Whether the bytes at `at` are whole words, and are divided into words as the quotation is.
@@ -85,6 +102,13 @@ fn Wording.has_joints_of(self, quotation: Wording, at: Size) -> Bool {
 
 // Returns where each match starts, in order. Matches may overlap, as "no no" does in "no no no".
 pub fn Wording.find_all(self, quotation: Wording) -> List<Size> {
+  claim every at in result { @matches_at(quotation, at) }
+  claim every at in 0..@bytes.size {
+    if @matches_at(quotation, at) { result.has(at) }
+  }
+
+  claim every i in 1..result.size { result[i - 1] < result[i] }
+
   var starts = List<Size>(), from = 0
   if quotation.is_empty() { return starts }
 
