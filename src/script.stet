@@ -3,8 +3,11 @@ import ./lines
 import ./sentences
 import ./wording { Wording }
 
-// The paragraphs are in reading order.
-pub data Script { paragraphs: List<Paragraph> }
+pub type Script { pub readonly paragraphs: List<Paragraph> }
+  // Reading order is the order of the numbers, and no number names two paragraphs.
+  claim every later in 0..@paragraphs.size {
+    every earlier in 0..later { @paragraphs[earlier].number < @paragraphs[later].number }
+  }
 
 pub type Paragraph {
   pub readonly number: Int,
@@ -25,6 +28,8 @@ pub data Error { line: Int, problem: Problem }
 pub type Problem = not_utf8 | unnumbered | out_of_order(number: Int, previous: Int)
 
 pub fn Paragraph.new(number: Int, text: Str) -> Paragraph {
+  claim result.number == number
+
   var wording = Wording.of(""), found = List<Sentence>()
   for sentence in sentences.split(text) {
     wording.add(sentence)
@@ -44,7 +49,41 @@ pub fn Script.find_paragraph(self, number: Int) -> Int? {
   @paragraphs.find_where(paragraph => paragraph.number == number)
 }
 
+// Whether `passages` has each match in the paragraphs at `from..to` once, and nothing else.
+pub spec fn Script.has_exactly(
+  self,
+  passages: [Passage],
+  quotation: Wording,
+  from: Int,
+  to: Int,
+) -> Bool {
+  are_matches = every passage in passages {
+    index = passage.span.paragraph
+    from <= index < to
+      and index < @paragraphs.size
+      and @paragraphs[index].wording.matches_at(quotation, passage.start)
+  }
+
+  are_all = every index, paragraph in @paragraphs {
+    every at in 0..paragraph.wording.bytes.size {
+      if from <= index < to and paragraph.wording.matches_at(quotation, at) {
+        any passage in passages { passage.span.paragraph == index and passage.start == at }
+      }
+    }
+  }
+
+  are_in_order = every i in 1..passages.size {
+    (passages[i - 1].span.paragraph, passages[i - 1].start)
+      < (passages[i].span.paragraph, passages[i].start)
+  }
+
+  are_matches and are_all and are_in_order
+}
+
 pub fn Script.passages_in(self, index: Size, quotation: Wording) -> List<Passage> {
+  require index < @paragraphs.size
+  claim @has_exactly(result, quotation, index, index + 1)
+
   paragraph = @paragraphs[index]
   paragraph.wording.find_all(quotation).map(start => {
     first = paragraph.sentence_at(start)
@@ -54,8 +93,15 @@ pub fn Script.passages_in(self, index: Size, quotation: Wording) -> List<Passage
 }
 
 pub fn Script.passages(self, quotation: Wording) -> List<Passage> {
+  claim @has_exactly(result, quotation, 0, @paragraphs.size)
+
   var passages = List<Passage>()
-  for index in 0..@paragraphs.size { passages.append(@passages_in(index, quotation)) }
+  for index in 0..@paragraphs.size {
+    invariant @has_exactly(passages, quotation, 0, index)
+
+    passages.append(@passages_in(index, quotation))
+  }
+
   passages
 }
 
@@ -74,6 +120,10 @@ fn parse_first_line(line: Str) -> (Int, Str)? {
 pub fn parse(file: [u8]) -> Script {
   var numbered = List<(Int, Text)>(), is_in_paragraph = false
   for index, bytes in lines.split(file) {
+    invariant every later in 0..numbered.size {
+      every earlier in 0..later { numbered[earlier].0 < numbered[later].0 }
+    }
+
     line = bytes.utf8() else fail Error { line: index + 1, problem: :not_utf8 }
     if parse_first_line(line) is some((number, text)) {
       if numbered.last() is some((previous, _)) and number <= previous {
