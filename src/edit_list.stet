@@ -14,9 +14,31 @@ pub data Edit { cue: Cue, passage: Passage, is_moved: Bool }
 pub data Rejection { entry: Entry, reason: Reason }
 pub type Reason = malformed(sheet.Fault) | unplaced(Cue, placing.Refusal)
 
+pub spec fn all_edits(retakes: [Retake]) -> [Edit] { retakes.flat_map(retake => retake.edits) }
+
+// Each retake ends before the next begins, so no sentence is in two of them.
+pub spec fn are_in_reading_order(retakes: [Retake]) -> Bool {
+  every i in 1..retakes.size {
+    (earlier, later) = (retakes[i - 1].span, retakes[i].span)
+    earlier.paragraph < later.paragraph
+      or (earlier.paragraph == later.paragraph and earlier.last < later.first)
+  }
+}
+
+pub spec fn Retake.has_its_sentences(self) -> Bool {
+  every each in @edits {
+    quoted = each.passage.span
+    quoted.paragraph == @span.paragraph
+      and @span.first <= quoted.first
+      and quoted.last <= @span.last
+  }
+}
+
 type Outcome = accepted(Edit) | rejected(Reason)
 
 fn judge(script: Script, entry: Entry) -> Outcome {
+  claim if result is :accepted(accepted) { accepted.cue.line == entry.line }
+
   cue = entry.parse() catch fault { return :rejected(:malformed(fault)) }
   match placing.place(script, cue.paragraph, Wording.of(cue.quotation)) {
     :in_place(passage) => :accepted(Edit { cue, passage, is_moved: false })
@@ -30,14 +52,34 @@ fn is_before(span: Span, later: Span) -> Bool {
   (span.paragraph, span.last) < (later.paragraph, later.first)
 }
 
+proof fn last_edits_come_last(retakes: [Retake]) {
+  claim if retakes.last() is some(last) {
+    all_edits(retakes) == all_edits(retakes[..retakes.size - 1]) + last.edits
+  }
+}
+
 // Cues that share a sentence become one retake, and so does a chain of them.
 fn combine(edits: [Edit]) -> List<Retake> {
+  claim is_permutation(all_edits(result), edits)
+  claim are_in_reading_order(result)
+  claim every retake in result { retake.has_its_sentences() }
+
   in_order = edits.sorted_by(each => {
     (each.passage.span.paragraph, each.passage.span.first, each.passage.start)
   })
 
   var retakes = List<Retake>()
-  for next in in_order {
+  for at, next in in_order {
+    invariant all_edits(retakes) == in_order[..at]
+    invariant every retake in retakes { retake.has_its_sentences() }
+    invariant if retakes.last() is some(retake) {
+      every later in in_order[at..] {
+        (retake.span.paragraph, retake.span.first)
+          <= (later.passage.span.paragraph, later.passage.span.first)
+      }
+    }
+
+    spec before = retakes
     span = next.passage.span
     if edit retakes.last() is some(retake) and not is_before(retake.span, span) {
       retake.span.last = max(retake.span.last, span.last)
@@ -45,12 +87,26 @@ fn combine(edits: [Edit]) -> List<Retake> {
     } else {
       retakes.push(Retake { span, edits: [next] })
     }
+
+    proof last_edits_come_last(before)
+    proof last_edits_come_last(retakes)
+    prove retakes[..retakes.size - 1] == before[..retakes.size - 1]
   }
 
   retakes
 }
 
 pub fn build(script: Script, entries: [Entry]) -> EditList {
+  // No cue is lost, repeated or invented.
+  claim every line: Int {
+    all_edits(result.retakes).count(each => each.cue.line == line)
+        + result.rejections.count(rejection => rejection.entry.line == line)
+      == entries.count(entry => entry.line == line)
+  }
+
+  claim are_in_reading_order(result.retakes)
+  claim every retake in result.retakes { retake.has_its_sentences() }
+
   var edits = List<Edit>(), rejections = List<Rejection>()
   for entry in entries {
     match judge(script, entry) {
