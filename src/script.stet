@@ -14,6 +14,8 @@ pub type Paragraph {
   pub readonly wording: Wording,
   pub readonly sentences: List<Sentence>,
 }
+  // All of the wording is in some sentence.
+  claim @wording.bytes.size == (@sentences.last()?.end else 0)
 
 // `text` is as the script has it, and `end` is where the sentence ends in its paragraph's wording.
 pub data Sentence { text: Text, end: Size }
@@ -30,13 +32,19 @@ pub type Problem = not_utf8 | unnumbered | out_of_order(number: Int, previous: I
 pub fn Paragraph.new(number: Int, text: Str) -> Paragraph {
   claim result.number == number
 
-  var wording = Wording.of(""), found = List<Sentence>()
+  var wording = Wording.empty(), found = List<Sentence>()
   for sentence in sentences.split(text) {
     wording.add(sentence)
     found.push(Sentence { text: sentence, end: wording.bytes.size })
   }
 
   Paragraph { number, wording, sentences: found }
+}
+
+pub spec fn Paragraph.is_in_sentence(self, at: Int, index: Int) -> Bool {
+  0 <= index < @sentences.size
+    and at < @sentences[index].end
+    and (index == 0 or @sentences[index - 1].end <= at)
 }
 
 // Returns the index of the sentence that holds this byte of the wording.
@@ -83,6 +91,15 @@ pub spec fn Script.has_exactly(
 pub fn Script.passages_in(self, index: Size, quotation: Wording) -> List<Passage> {
   require index < @paragraphs.size
   claim @has_exactly(result, quotation, index, index + 1)
+
+  // A passage runs from the sentence where its match starts to the one where it ends.
+  claim every passage in result {
+    @paragraphs[index].is_in_sentence(passage.start, passage.span.first)
+      and @paragraphs[index].is_in_sentence(
+        passage.start + quotation.bytes.size - 1,
+        passage.span.last,
+      )
+  }
 
   paragraph = @paragraphs[index]
   paragraph.wording.find_all(quotation).map(start => {

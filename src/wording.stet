@@ -45,8 +45,10 @@ fn folded(text: Str) -> Text {
   unicode.nfc(unicode.fold_full(unicode.nfd(text))).replace("…", "...")
 }
 
+pub fn Wording.empty() -> Wording { Wording {} }
+
 pub fn Wording.of(text: Str) -> Wording {
-  var wording = Wording {}
+  var wording = Wording.empty()
   wording.add(text)
   wording
 }
