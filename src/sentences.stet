@@ -42,7 +42,8 @@ fn Ending.is_doubtful(self, last_word: Str) -> Bool {
   if @stops.contains("..") or @stops.contains("…") { return true }
   if @stops != "." { return not @closers.is_empty() }
 
-  is_initial = last_word.char_count() == 1 and last_word.chars.all(unicode.is_upper)
+  is_initial =
+    @closers.is_empty() and last_word.char_count() == 1 and last_word.chars.all(unicode.is_upper)
   is_spaced_ellipsis = unicode.split_suffix_where(@before, c => c.is_space()).1.size > 0
   is_initial
     or is_spaced_ellipsis

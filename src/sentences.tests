@@ -32,6 +32,7 @@ test "speech stays with the words that say who spoke" {
     each(
       "\"Stop!\" she said.| \"Why?\" I asked.",
       "“Stop!” Anna cried.| “Go home.”| Ben went.",
+      "“So did I.”| Anna nodded.",
       "‘Who?’| ‘Nobody!’| She shut the door.",
       "« Halte ! » cria-t-il.| « Non. »| Anne partit.",
       "„Halt!“, rief er.| »Nein.«| Anna ging.",
