@@ -11,3 +11,15 @@
 4. Line wrapping and quotation marks never hide a match.
 5. A retake shows the whole of every sentence that its cues quote from.
 6. The edit list is in reading order, and the narrator never records a sentence twice.
+
+## Other rules
+- A cue that names a paragraph which the script doesn't have is stale, like any other.
+- Two matches in one sentence are two passages, so a stale cue that has them is rejected.
+- A line break counts as a space, except after a hyphen, and in scripts such as Chinese that wrap anywhere.
+- A hyphen inside a word may or may not divide it, since wrapping could have put it there. So "well-known" matches both "well known" and "wellknown".
+- An apostrophe divides words. So "Niamh" is found in "Niamh's", and "we'll" doesn't match "well".
+- An indented line that holds two bars, or one bar that isn't its cue's second, starts a new cue.
+- A cue that isn't UTF-8, or has an empty quotation or correction, is rejected alone. A fault in the script stops the run with no list, because text that was skipped could hold a second match.
+- A retake lists its cues in the order of their quotations. Duplicate and conflicting cues are all kept, for the editor to settle.
+- Rejections follow the retakes, in the sheet's order.
+- Control characters in either file are printed as U+FFFD.
