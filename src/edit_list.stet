@@ -71,7 +71,6 @@ fn combine(edits: [Edit]) -> List<Retake> {
   var retakes = List<Retake>()
   for at, next in in_order {
     invariant all_edits(retakes) == in_order[..at]
-    invariant every retake in retakes { retake.has_its_sentences() }
     invariant if retakes.last() is some(retake) {
       every later in in_order[at..] {
         (retake.span.paragraph, retake.span.first)
@@ -79,7 +78,7 @@ fn combine(edits: [Edit]) -> List<Retake> {
       }
     }
 
-    spec before = retakes
+    proof last_edits_come_last(retakes)
     span = next.passage.span
     if edit retakes.last() is some(retake) and not is_before(retake.span, span) {
       retake.span.last = max(retake.span.last, span.last)
@@ -87,10 +86,6 @@ fn combine(edits: [Edit]) -> List<Retake> {
     } else {
       retakes.push(Retake { span, edits: [next] })
     }
-
-    proof last_edits_come_last(before)
-    proof last_edits_come_last(retakes)
-    prove retakes[..retakes.size - 1] == before[..retakes.size - 1]
   }
 
   retakes

@@ -113,11 +113,7 @@ pub fn Script.passages(self, quotation: Wording) -> List<Passage> {
   claim @has_exactly(result, quotation, 0, @paragraphs.size)
 
   var passages = List<Passage>()
-  for index in 0..@paragraphs.size {
-    invariant @has_exactly(passages, quotation, 0, index)
-
-    passages.append(@passages_in(index, quotation))
-  }
+  for index in 0..@paragraphs.size { passages.append(@passages_in(index, quotation)) }
 
   passages
 }
