@@ -30,8 +30,8 @@ pub fn place(script: Script, number: Int, quotation: Wording) -> Placement {
   // A cue stays with its paragraph exactly when it isn't stale.
   claim (result is :in_place(_) | :refused(:repeated(_))) == not is_stale(script, number, quotation)
   claim if result is :in_place(passage) {
-    paragraph = script.paragraphs[passage.span.paragraph]
-    paragraph.number == number and paragraph.wording.matches_at(quotation, passage.start)
+    script.is_match(passage, quotation)
+      and script.paragraphs[passage.span.paragraph].number == number
   }
 
   // A stale cue's fate depends on how many matches the whole script has, and it comes with them

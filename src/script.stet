@@ -57,6 +57,15 @@ pub fn Script.find_paragraph(self, number: Int) -> Int? {
   @paragraphs.find_where(paragraph => paragraph.number == number)
 }
 
+// The quotation matches there, and the span runs from the sentence where the match starts to the
+// one where it ends.
+pub spec fn Script.is_match(self, passage: Passage, quotation: Wording) -> Bool {
+  paragraph = @paragraphs.get(passage.span.paragraph) else return false
+  paragraph.wording.matches_at(quotation, passage.start)
+    and paragraph.is_in_sentence(passage.start, passage.span.first)
+    and paragraph.is_in_sentence(passage.start + quotation.bytes.size - 1, passage.span.last)
+}
+
 // Whether `passages` has each match in the paragraphs at `from..to` once, and nothing else.
 pub spec fn Script.has_exactly(
   self,
@@ -66,10 +75,7 @@ pub spec fn Script.has_exactly(
   to: Int,
 ) -> Bool {
   are_matches = every passage in passages {
-    index = passage.span.paragraph
-    from <= index < to
-      and index < @paragraphs.size
-      and @paragraphs[index].wording.matches_at(quotation, passage.start)
+    from <= passage.span.paragraph < to and @is_match(passage, quotation)
   }
 
   are_all = every index, paragraph in @paragraphs {
@@ -91,15 +97,6 @@ pub spec fn Script.has_exactly(
 pub fn Script.passages_in(self, index: Size, quotation: Wording) -> List<Passage> {
   require index < @paragraphs.size
   claim @has_exactly(result, quotation, index, index + 1)
-
-  // A passage runs from the sentence where its match starts to the one where it ends.
-  claim every passage in result {
-    @paragraphs[index].is_in_sentence(passage.start, passage.span.first)
-      and @paragraphs[index].is_in_sentence(
-        passage.start + quotation.bytes.size - 1,
-        passage.span.last,
-      )
-  }
 
   paragraph = @paragraphs[index]
   paragraph.wording.find_all(quotation).map(start => {
