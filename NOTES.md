@@ -1,6 +1,7 @@
 # Notes
 
 ## Open questions
+- **May paragraphs follow each other with no blank line?** Not any longer. `[1] It rained.` with `[2] We ran.` directly below could as well be one paragraph, wrapped before a note's number, and a wrong guess breaks rule 4 silently. So a script that's written that way is refused until it's given blank lines.
 - **What if a quotation appears more than once in the paragraph that its cue names?** The cue isn't stale, and SPEC.md doesn't cover it. If every appearance needs the same retake, the cue is accepted. Otherwise it's rejected with its candidates, since taking the first could retake the wrong sentence.
 - **Do capitals and dashes count?** SPEC.md only says that wrapping and quotation marks don't. These are ignored too, because a match that's missed in the right paragraph can send a cue to the wrong one.
 
@@ -15,6 +16,7 @@
 ## Other rules
 - A cue that names a paragraph which the script doesn't have is stale, like any other.
 - Two matches in one sentence are two passages, so a stale cue that has them is rejected.
+- A number in brackets that starts a line inside a paragraph is doubtful, and stops the run, if a paragraph could have that number there. It's still text if a lowercase letter or one of `, ; : .` follows it, unless it's just one more than its paragraph's number.
 - A line break counts as a space, except after a hyphen, and in scripts such as Chinese that wrap anywhere.
 - A hyphen inside a word may or may not divide it, since wrapping could have put it there. So "well-known" matches both "well known" and "wellknown".
 - An apostrophe divides words. So "Niamh" is found in "Niamh's", and "we'll" doesn't match "well".

@@ -28,7 +28,9 @@ It exits with 0 if every cue was accepted, 1 if any was rejected, 2 if the comma
 
     [2] Nobody slept.
 
-A paragraph begins with its number in brackets at the start of a line, and runs to a blank line or the next number. Numbers must rise, and may skip. Both files are UTF-8.
+A paragraph begins with its number in brackets at the start of a line, and runs to a blank line. Numbers must rise, and may skip. Both files are UTF-8.
+
+Wrapping may put a number such as `[7]` at the start of a line inside a paragraph, and it's read as text. But if it looks like a paragraph whose blank line was left out, the script is refused: add the blank line, or indent the number.
 
 ## The sheet
 

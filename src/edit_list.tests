@@ -1,4 +1,4 @@
-const story = "[1] Ann rowed hard. Ben bailed. Cal slept. Dot sang.\n[2] Eve swam."
+const story = "[1] Ann rowed hard. Ben bailed. Cal slept. Dot sang.\n\n[2] Eve swam."
 
 // Each retake's text, followed by the lines of its cues.
 fn retakes(cues: [Str]) -> List<Text> {

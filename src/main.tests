@@ -4,7 +4,8 @@ import server/scenarios { CommandResult, run_command, start_command }
 fn with_tool(scene: fn()) {
   files = [
     ("script", "[1] It rained. We ran.\n"),
-    ("shuffled", "[2] It rained.\n[1] We ran.\n"),
+    ("shuffled", "[2] It rained.\n\n[1] We ran.\n"),
+    ("crowded", "[1] It rained.\n[2] We ran.\n"),
     ("good", "1 | ran | not \"run\"\n"),
     ("mixed", "oops\n1 | ran | not \"run\"\n"),
   ]
@@ -43,8 +44,10 @@ fn refusal(message: Str) -> CommandResult {
 test "it exits with 2, and prints no list, when it can't use a file" with scenarios {
   with_tool(() => {
     expect run_command(each("x script", "good x")) == refusal("\"x\": no such file or folder")
-    expect run_command("good shuffled") == refusal(
-      "shuffled, line 2: paragraph 1 can't follow paragraph 2 (indent the line if it's part of the text)"
+    expect run_command("good shuffled")
+      == refusal("shuffled, line 3: paragraph 1 can't follow paragraph 2")
+    expect run_command("good crowded") == refusal(
+      "crowded, line 2: put a blank line above [2] if it starts a paragraph, or indent it if it's part of the text"
     )
     expect run_command("script good") == refusal(
       "good, line 1: expected a paragraph number, such as [12], at the start of the line"

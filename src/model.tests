@@ -114,7 +114,7 @@ fn outline(report: Str) -> List<Text> {
 test "the report agrees with the model" (paragraphs: Paragraphs, cues: List<Cue>) with scenarios {
   var script = "", sheet = "", accepted = List<(Match, Text)>(), rejected = List<Text>()
   for index, paragraph in paragraphs {
-    script.add("[{index + 1}]" + paragraph.map(sentence_text).join("") + "\n")
+    script.add("[{index + 1}]" + paragraph.map(sentence_text).join("") + "\n\n")
   }
 
   for cue in cues {

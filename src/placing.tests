@@ -1,7 +1,9 @@
 const story = """
   [1] The tide turned. A gull cried, and a gull answered.
+
   [2] The tide
   turned again. “Row,” said Ann. “Row,” said Ben.
+
   [4] The lamp went out.
   """
 

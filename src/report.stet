@@ -17,7 +17,8 @@ pub fn explain_problem(problem: Problem) -> Text {
   match problem {
     :not_utf8 => "the script isn't valid UTF-8"
     :unnumbered => "expected a paragraph number, such as [12], at the start of the line"
-    :out_of_order(number, previous) => "paragraph {number} can't follow paragraph {previous} (indent the line if it's part of the text)"
+    :out_of_order(number, previous) => "paragraph {number} can't follow paragraph {previous}"
+    :doubtful_number(number) => "put a blank line above [{number}] if it starts a paragraph, or indent it if it's part of the text"
   }
 }
 

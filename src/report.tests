@@ -1,4 +1,4 @@
-const story = "[10] The tide\nturned. A gull cried to a gull.\n[20] The tide fell. The tide rose."
+const story = "[10] The tide\nturned. A gull cried to a gull.\n\n[20] The tide fell. The tide rose."
 
 fn report(cues: [u8]) -> Text {
   parsed = script.parse(story)

@@ -1,4 +1,5 @@
 // Reads a script, and finds the passages in it that match a quotation.
+import unicode
 import ./lines
 import ./sentences
 import ./wording { Wording }
@@ -27,7 +28,15 @@ pub data Span { paragraph: Size, first: Size, last: Size }
 pub data Passage { span: Span, start: Size }
 
 pub data Error { line: Int, problem: Problem }
-pub type Problem = not_utf8 | unnumbered | out_of_order(number: Int, previous: Int)
+
+pub type Problem =
+  | not_utf8
+  | unnumbered
+  | out_of_order(number: Int, previous: Int)
+  | doubtful_number(Int)  // it may be a paragraph's number, or text that wrapping put there
+
+// A paragraph as the file has it. `line` is where it starts, and `lines` leave out its number.
+data Block { line: Int, number: Int, lines: List<Text> }
 
 pub fn Paragraph.new(number: Int, text: Str) -> Paragraph {
   claim result.number == number
@@ -126,30 +135,58 @@ fn parse_first_line(line: Str) -> (Int, Str)? {
   (try lines.parse_number(digits), try text)
 }
 
-// Any fault refuses the whole script, since text that was skipped could hold a second match.
-pub fn parse(file: [u8]) -> Script {
-  var numbered = List<(Int, Text)>(), is_in_paragraph = false
-  for index, bytes in lines.split(file) {
-    invariant every later in 0..numbered.size {
-      every earlier in 0..later { numbered[earlier].0 < numbered[later].0 }
+// Only a blank line ends a paragraph, since wrapping can put anything at the start of a line.
+fn read_blocks(file: [u8]) -> List<Block> {
+  claim if succeeds {
+    every later in 0..result.size {
+      every earlier in 0..later { result[earlier].number < result[later].number }
     }
+  }
 
+  var blocks = List<Block>(), is_in_paragraph = false
+  for index, bytes in lines.split(file) {
     line = bytes.utf8() else fail Error { line: index + 1, problem: :not_utf8 }
-    if parse_first_line(line) is some((number, text)) {
-      if numbered.last() is some((previous, _)) and number <= previous {
-        fail Error { line: index + 1, problem: :out_of_order(number, previous) }
-      }
-
-      numbered.push((number, Text(text)))
-      is_in_paragraph = true
-    } else if lines.is_blank(line) {
+    if lines.is_blank(line) {
       is_in_paragraph = false
     } else if is_in_paragraph {
-      numbered[numbered.size - 1].1.add("\n{line}")
+      blocks[blocks.size - 1].lines.push(line)
+    } else if parse_first_line(line) is some((number, text)) {
+      if blocks.last() is some(previous) and number <= previous.number {
+        fail Error { line: index + 1, problem: :out_of_order(number, previous.number) }
+      }
+
+      blocks.push(Block { line: index + 1, number, lines: [text] })
+      is_in_paragraph = true
     } else if not lines.is_comment(line) {
       fail Error { line: index + 1, problem: :unnumbered }
     }
   }
 
-  Script { paragraphs: numbered.map(((number, text)) => Paragraph(number, text)) }
+  blocks
+}
+
+fn is_mid_sentence(text: Str) -> Bool {
+  unicode.trim(text).chars.first() is some(c)
+    and (unicode.is_lower(c) or c is ',' | ';' | ':' | '.')
+}
+
+// Refuses a line that could be a paragraph whose blank line was left out. Guessing either way could
+// send the narrator to the wrong paragraph. `next` is the number of the block below.
+fn Block.check_wrapped_numbers(self, next: Int?) {
+  for offset in 1..@lines.size {
+    (number, text) = parse_first_line(@lines[offset]) else continue
+    fits_order = @number < number and not (next is some(limit) and limit <= number)
+    following = text + (@lines.get(offset + 1) else "")
+    if fits_order and (number - 1 == @number or not is_mid_sentence(following)) {
+      fail Error { line: @line + offset, problem: :doubtful_number(number) }
+    }
+  }
+}
+
+// Any fault refuses the whole script, since text that was skipped could hold a second match.
+pub fn parse(file: [u8]) -> Script {
+  blocks = read_blocks(file)
+  for index, block in blocks { block.check_wrapped_numbers(blocks.get(index + 1)?.number) }
+
+  Script { paragraphs: blocks.map(block => Paragraph(block.number, block.lines.join("\n"))) }
 }
