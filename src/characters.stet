@@ -6,18 +6,20 @@ pub type Kind =
   | accent  // a combining mark, which belongs to the character before it
   | symbol  // anything that stands alone, such as a comma or a Chinese character
   | space
-  | quotation_mark  // this includes apostrophes
+  | quotation_mark
+  | apostrophe  // a single quotation mark that looks like one
   | hyphen
-  | soft_hyphen
+  | soft_hyphen  // an unseen place where a line may break inside a word
   | dash
   | invisible
 
 pub fn kind(c: Char) -> Kind {
   if c is 'a'..='z' | 'A'..='Z' | '0'..='9' { return :letter }
   if c.is_space() { return :space }
+  if is_apostrophe(c) { return :apostrophe }
   if is_quotation_mark(c) { return :quotation_mark }
   if c is '-' | '\u{2010}' | '\u{2011}' { return :hyphen }
-  if c == '\u{ad}' { return :soft_hyphen }
+  if c is '\u{ad}' | '\u{200b}' { return :soft_hyphen }
   if unicode.is_default_ignorable(c) { return :invisible }
 
   category = unicode.category(c)
@@ -25,6 +27,11 @@ pub fn kind(c: Char) -> Kind {
   if category is :nonspacing_mark | :spacing_mark | :enclosing_mark { return :accent }
   if (unicode.is_letter(c) or unicode.is_digit(c)) and not wraps_anywhere(c) { return :letter }
   :symbol
+}
+
+fn is_apostrophe(c: Char) -> Bool {
+  c is '\'' | '`' | '\u{b4}' | '‘' | '’' | '\u{201b}' | '\u{ff07}' | '\u{2032}' | '\u{2035}'
+    | '\u{2b9}' | '\u{2bb}'..='\u{2bd}'
 }
 
 // Unicode's quotation marks, and the accents, primes and ornaments that people type in their place.
@@ -53,7 +60,7 @@ test "every character that Unicode calls a quotation mark is one" {
   ranges = unicode.property_ranges("Quotation_Mark") else panic("it's a standard property")
   for range in ranges.chunks(2) {
     for code in range[0]..=range[1] {
-      expect Char.of(u32(code)) is some(c) and kind(c) == :quotation_mark
+      expect Char.of(u32(code)) is some(c) and kind(c) is :quotation_mark | :apostrophe
     }
   }
 }

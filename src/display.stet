@@ -5,8 +5,9 @@ import ./characters
 
 // Whether a line ends like "well-" or "wait—", where wrapping took out no space.
 fn ends_in_attached_dash(line: Str) -> Bool {
-  (start, dashes) =
-    unicode.split_suffix_where(line, c => { characters.kind(c) is :hyphen | :soft_hyphen | :dash })
+  (start, dashes) = unicode.split_suffix_where(line, c => {
+    c == '\u{ad}' or characters.kind(c) is :hyphen | :dash
+  })
 
   not dashes.is_empty() and last_char(start) is some(c) and not c.is_space()
 }

@@ -6,28 +6,39 @@ import ./characters { Kind }
 pub type Joint =
   | inside  // they're in the same word
   | gap     // a word or a punctuation mark starts here
-  | either  // a hyphen came between, which may only have split the word at the end of a line
+  | either  // a hyphen or a quotation mark came between, which may not have ended the word
 
 // What's left of a text without its spaces, quotation marks, dashes and capitals. Each byte has a
 // joint, so that "a part" isn't "apart", and "cat" isn't found in "scatter".
 pub type Wording { pub readonly bytes: List<u8> = [], pub readonly joints: List<Joint> = [] }
   claim @joints.size == @bytes.size
 
-// What came just before the character that's being read.
-table Behind  | next_letter: Joint {
-  boundary    | :gap
-  word        | :inside
-  soft_hyphen | :inside
-  hyphen      | :either
+// What has come since the last letter.
+table Behind    | next_letter: Joint {
+  word          | :inside  // nothing
+  soft_hyphen   | :inside
+  mark          | :either  // a quotation mark, as in un"real"
+  soft_and_mark | :either
+  hyphen        | :either  // with any quotation marks around it, and any spaces after it
+  apostrophe    | :gap
+  boundary      | :gap
 }
 
 table advance(behind: Behind, kind: Kind) -> Behind {
-  _                       | :letter               => :word
-  _                       | :accent or :invisible => behind
-  :word                   | :hyphen               => :hyphen
-  :word                   | :soft_hyphen          => :soft_hyphen
-  :hyphen or :soft_hyphen | :space                => :hyphen
-  _                       | _                     => :boundary
+  _                              | :letter               => :word
+  _                              | :accent or :invisible => behind
+  _                              | :symbol or :dash      => :boundary
+  :boundary                      | _                     => :boundary
+  :hyphen                        | :hyphen               => :boundary  // two make a dash
+  :hyphen                        | _                     => :hyphen
+  _                              | :hyphen               => :hyphen
+  :soft_hyphen or :soft_and_mark | :space                => :hyphen
+  _                              | :space                => :boundary
+  :apostrophe                    | _                     => :apostrophe
+  _                              | :apostrophe           => :apostrophe
+  :word or :soft_hyphen          | :soft_hyphen          => :soft_hyphen
+  :word or :mark                 | :quotation_mark       => :mark
+  _                              | _                     => :soft_and_mark
 }
 
 // Returns none for the characters that matching ignores.
@@ -36,7 +47,7 @@ fn joint_before(kind: Kind, behind: Behind) -> Joint? {
     :letter => behind.next_letter
     :accent => :inside
     :symbol => :gap
-    :space | :quotation_mark | :hyphen | :soft_hyphen | :dash | :invisible => none
+    :space | :quotation_mark | :apostrophe | :hyphen | :soft_hyphen | :dash | :invisible => none
   }
 }
 

@@ -21,6 +21,20 @@ test "quotation marks don't hide a match" {
   expect are_alike("他说「你好」", "他说“你好”")
 }
 
+test "nor does a quotation mark next to a hyphen, or inside a word" {
+  expect are_alike(
+    each("antiwar", "anti-war", "anti war"),
+    each("anti-“war”", "“anti”-war", "anti-\n'war'", "‘anti’-\n‘war’", "anti“war”", "«anti»war"),
+  )
+}
+
+test "nor does a line that breaks at an unseen place inside a word" {
+  expect are_alike(
+    "antiwar",
+    "anti" + each("\u{200b}\n", "\u{ad}-\n", "\u{ad}\u{ad}\n", "\u{ad}\n“", "”\u{ad}\n") + "war",
+  )
+}
+
 test "nor do capitals, ligatures, invisible characters or the way an accent was typed" {
   expect are_alike("The Café", "the cafe\u{301}")
   expect are_alike("ﬁne… Straße", "fine . . . STRASSE")
@@ -33,6 +47,7 @@ test "only whole words match" {
   expect count("a part", "apart") == 0
   expect count("nowhere", "now here") == 0
   expect count("we’ll go", "well go") == 0
+  expect count(each("now--here", "now—here", "now” “here", "now -here"), "nowhere") == 0
   expect count("Niamh’s well-known boat", each("Niamh", "known boat", "well known")) == 1
 }
 
@@ -66,4 +81,61 @@ test "any run of words is found, whatever spaces and quotation marks are between
   }
 
   expect count("{text}end. {after}", "{quotation}end") >= 1
+}
+
+table Mark  | text: Str {
+  straight  | "\""
+  opening   | "“"
+  closing   | "”"
+  guillemet | "»"
+  single    | "'"
+  curly     | "’"
+}
+
+table Token   | text: Str {
+  word        | "tide"
+  accented    | "Cafe\u{301}"
+  number      | "7"
+  comma       | ","
+  stop        | "."
+  ellipsis    | "…"
+  bracket     | "["
+  hyphen      | "-"
+  dash        | "—"
+  space       | " "
+  contraction | "n't"
+  chinese     | "他"
+}
+
+fn Token.is_word(self) -> Bool { self is :word | :accented | :number | :contraction }
+
+// What one writer puts before a token: quotation marks on either side of a line break.
+data Dressing { closing: List<Mark>, is_wrapped: Bool, opening: List<Mark> }
+
+fn written(marks: [Mark], can_be_single: Bool) -> Text {
+  marks
+    .filter(mark => can_be_single or mark is not :single | :curly)
+    .map(mark => mark.text)
+    .join("")
+}
+
+// A word is only broken with a hyphen, and a single mark in an unbroken one would be an apostrophe.
+fn Dressing.text(self, is_in_word: Bool) -> Text {
+  can_be_single = @is_wrapped or not is_in_word
+  line_break = if not @is_wrapped { "" } else if is_in_word { "-\n" } else { "\n  " }
+  written(@closing, can_be_single) + line_break + written(@opening, can_be_single)
+}
+
+test "any run of words and punctuation is found, however each side is wrapped and quoted" (
+  tokens: List<(Token, Dressing, Dressing)>,
+) {
+  var text = "start", quotation = "start", previous = Token.word
+  for (token, in_text, in_quotation) in tokens {
+    is_in_word = previous.is_word() and token.is_word()
+    text.add(in_text.text(is_in_word) + token.text)
+    quotation.add(in_quotation.text(is_in_word) + token.text)
+    previous = token
+  }
+
+  expect count("Before “{text}” after", quotation) == 1
 }
