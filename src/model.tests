@@ -7,30 +7,84 @@ import ./main
 table Word | text: Str {
   cat      | "cat"
   scat     | "scat"
+  compound | "well-worn"
+  note     | "[1]"
   the      | "the"
   stop     | "."
 }
 
 // Ways to write a word, none of which may change what it matches.
-table Style | before: Str | after: Str {
-  plain     | " "         | ""
-  wrapped   | "\n  "      | ""
-  straight  | " \""       | "\""
-  curly     | "\n\t‘"     | "’"
+table Style | before: Str | hyphen: Str | after: Str {
+  plain     | " "         | "-"         | ""
+  wrapped   | "\n  "      | "-\n"       | ""
+  flush     | "\n"        | "-\n‘"      | ""
+  straight  | " \""       | "\"-\""     | "\""
+  curly     | "\n\t‘"     | "-"         | "’"
 }
 
-type Noun = Word where it is :cat | :scat
+type Noun = Word where it is :cat | :scat | :compound | :note
 type Sentence = List<(Noun, Style)> where 1 <= it.size <= 3
 type Paragraph = List<Sentence> where it.size <= 3
 type Paragraphs = List<Paragraph> where it.size <= 4
 type Quotation = List<(Word, Style)> where it.size <= 4
+type Styles = List<Style> where 1 <= it.size <= 6
 type Number = Int where 0 <= it <= 4
 
-data Cue { number: Number, quotation: Quotation }
+// Words that are made up seldom match, so some quotations are copied from the script.
+type Source = made_up(Quotation) | copied(start: u8, Styles)
+
+const too_few = "expected PARAGRAPH | QUOTATION | CORRECTION (indent a line to continue a cue)"
+const too_many = `the cue has more than three fields (write \| for a bar in the text)`
+const no_number = "the first field isn't a paragraph number"
+
+// Ways to get a cue wrong. N stands for its number, Q for its quotation, and ~ for a stray byte.
+table Flaw     | layout: Str                    | reason: Str {
+  no_bars      | "N Q, again"                   | too_few
+  missing_last | "N |Q"                         | too_few
+  missing_one  | "Q | again"                    | too_few
+  extra_field  | "N |Q | again | louder"        | too_many
+  extra_bar    | "N |Q | again |"               | too_many
+  no_number    | "|Q | again"                   | no_number
+  hash_number  | "#N |Q | again"                | no_number
+  negative     | "-N |Q | again"                | no_number
+  fraction     | "N.5 |Q | again"               | no_number
+  huge_number  | "9999999999999999999N |Q | no" | no_number
+  no_fix       | "N | cat Q | "                 | "the correction is empty"
+  stray_byte   | "N |Q | aga~in"                | "the cue isn't valid UTF-8"
+}
+
+table Lead | text: Str {
+  nothing  | ""
+  blank    | " \n"
+  comment  | "# 1 | cat | again\n"
+}
+
+data Cue { lead: Lead, number: Number, source: Source, flaw: Flaw? }
 data Match { number: Int, first: Int, last: Int, start: Int }
 
 fn styled(words: [(Word, Style)]) -> Text {
-  words.map(((word, style)) => "{style.before}{word.text}{style.after}").join("")
+  words
+    .map(((word, style)) => style.before + word.text.replace("-", style.hyphen) + style.after)
+    .join("")
+}
+
+fn unwrapped(text: Str) -> Text { text.replace("-\n", "-").words().list().join(" ") }
+
+fn sentence_words(sentence: Sentence) -> List<Word> {
+  var words: List<Word> = [:the]
+  for (noun, _) in sentence { words.push(noun) }
+  words + [:stop]
+}
+
+fn quoted_words(paragraphs: Paragraphs, source: Source) -> List<(Word, Style)> {
+  match source {
+    :made_up(words) => words
+    :copied(start, styles) => {
+      words = paragraphs.flat_map(paragraph => paragraph.flat_map(sentence_words))
+      if words.is_empty() { return [] }
+      List.filled_by(styles.size, at => (words[(Int(start) + at) % words.size], styles[at]))
+    }
+  }
 }
 
 fn sentence_text(sentence: Sentence) -> Text {
@@ -39,15 +93,13 @@ fn sentence_text(sentence: Sentence) -> Text {
   " The{styled(words)}."
 }
 
-fn all_matches(paragraphs: Paragraphs, quotation: Quotation) -> List<Match> {
+fn all_matches(paragraphs: Paragraphs, quotation: [(Word, Style)]) -> List<Match> {
   wanted = quotation.map(((word, _)) => word)
   var found = List<Match>()
   for index, paragraph in paragraphs {
     var words = List<Word>(), owners = List<Int>()
     for at, sentence in paragraph {
-      words.push(:the)
-      for (noun, _) in sentence { words.push(noun) }
-      words.push(:stop)
+      words += sentence_words(sentence)
       owners.grow_to(words.size, at + 1)
     }
 
@@ -65,12 +117,12 @@ fn all_matches(paragraphs: Paragraphs, quotation: Quotation) -> List<Match> {
 fn passage(paragraphs: Paragraphs, number: Int, first: Int, last: Int) -> (Text, Text) {
   place = if first == last { "sentence {first}" } else { "sentences {first}-{last}" }
   text = paragraphs[number - 1][first - 1..last].map(sentence_text).join("")
-  ("Paragraph {number}, {place}", text.words().list().join(" "))
+  ("Paragraph {number}, {place}", unwrapped(text))
 }
 
 // Two sentences are in one retake if a cue runs from one into the other.
-fn retake_lines(paragraphs: Paragraphs, accepted: [(Match, Text)]) -> List<Text> {
-  var lines = List<Text>(), count = 0
+fn retakes(paragraphs: Paragraphs, accepted: [(Match, Text)]) -> List<Text> {
+  var found = List<Text>()
   for index, paragraph in paragraphs {
     here = accepted.filter(((m, _)) => m.number == index + 1).sorted_by(((m, _)) => m.start)
     var first = 1
@@ -79,62 +131,100 @@ fn retake_lines(paragraphs: Paragraphs, accepted: [(Match, Text)]) -> List<Text>
 
       cues = here.filter(((m, _)) => first <= m.first <= last).map(((_, line)) => line)
       if not cues.is_empty() {
-        count += 1
         (place, text) = passage(paragraphs, index + 1, first, last)
-        lines += ["Retake {count}: {place}", "  Read: {text}"] + cues
+        found.push("Retake {found.size + 1}: {place}\n  Read: {text}\n" + cues.join("") + "\n")
       }
 
       first = last + 1
     }
   }
 
-  lines
+  found
 }
 
-fn rejection_lines(paragraphs: Paragraphs, line: Int, candidates: [Match]) -> List<Text> {
-  var lines: List<Text> = ["Rejected line {line}"]
+fn candidate_lines(paragraphs: Paragraphs, candidates: [Match]) -> Text {
+  var lines = ""
   for same in candidates.chunks_by(m => (m.number, m.first, m.last)) {
     (place, text) = passage(paragraphs, same[0].number, same[0].first, same[0].last)
     count = if same.size > 1 { " ({same.size} matches)" } else { "" }
-    lines.push("  {place}{count}: {text}")
+    lines.add("  {place}{count}: {text}\n")
   }
 
   lines
 }
 
-// Leaves out the wording of reasons, the echoes of cues and the summary. report.tests has those.
-fn outline(report: Str) -> List<Text> {
-  report.lines().filter_map(line => {
-    if line.starts_with("Rejected") or line.starts_with("  Line") { return Text(line.cut(':').0) }
-    is_kept = ["Retake", "  Read", "  Paragraph"].any(start => line.starts_with(start))
-    if is_kept { Text(line) } else { none }
-  })
+type Fate = accepted(Match) | rejected(reason: Text, candidates: List<Match>)
+
+fn fate(paragraphs: Paragraphs, cue: Cue) -> Fate {
+  if cue.flaw is some(flaw) { return :rejected(flaw.reason, []) }
+  quotation = quoted_words(paragraphs, cue.source)
+  if quotation.is_empty() { return :rejected("the quotation is empty", []) }
+
+  matches = all_matches(paragraphs, quotation)
+  named = matches.filter(m => m.number == cue.number)
+  if Set.of(named.map(m => (m.first, m.last))).size == 1 { return :accepted(named[0]) }
+  if matches.size == 1 { return :accepted(matches[0]) }
+  if not named.is_empty() {
+    times = "{named.size} times in paragraph {cue.number}"
+    return :rejected("the quotation appears {times}, so quote more of it", named)
+  }
+
+  is_known = 1 <= cue.number <= paragraphs.size
+  stale = if is_known { "the quotation isn't in" } else { "the script has no" }
+  others = if matches.is_empty() {
+    "no other passage matches"
+  } else {
+    "{matches.size} other passages match"
+  }
+
+  :rejected("{stale} paragraph {cue.number}, and {others}", matches)
+}
+
+// A flawed cue stays on one line, since which lines belong to it is otherwise anyone's guess.
+fn cue_text(cue: Cue, quotation: Str) -> Text {
+  flaw = cue.flaw else return "{cue.number} |{quotation} | again"
+  flaw.layout.replace("N", "{cue.number}").replace("Q", unwrapped(quotation)).trim()
+}
+
+fn counted(count: Int, noun: Str) -> Text {
+  "{count} {noun}" + if count == 1 { "" } else { "s" }
 }
 
 test "the report agrees with the model" (paragraphs: Paragraphs, cues: List<Cue>) with scenarios {
-  var script = "", sheet = "", accepted = List<(Match, Text)>(), rejected = List<Text>()
+  var script = "", sheet = "", accepted = List<(Match, Text)>(), rejected = List<Text>(), moved = 0
   for index, paragraph in paragraphs {
     script.add("[{index + 1}]" + paragraph.map(sentence_text).join("") + "\n\n")
   }
 
   for cue in cues {
+    sheet.add(cue.lead.text)
     line = sheet.count("\n") + 1
-    sheet.add("{cue.number} |{styled(cue.quotation)} | again\n")
-    matches = all_matches(paragraphs, cue.quotation)
-    named = matches.filter(m => m.number == cue.number)
-    if Set.of(named.map(m => (m.first, m.last))).size == 1 {
-      accepted.push((named[0], "  Line {line}"))
-    } else if matches.size == 1 {
-      accepted.push((matches[0], "  Line {line} (moved from paragraph {cue.number})"))
-    } else {
-      rejected += rejection_lines(paragraphs, line, if named.is_empty() { matches } else { named })
+    quotation = styled(quoted_words(paragraphs, cue.source))
+    text = cue_text(cue, quotation)
+    sheet.add(text.replace("\n", "\n ") + "\n")
+    match fate(paragraphs, cue) {
+      :accepted(place) => {
+        is_moved = place.number != cue.number
+        if is_moved { moved += 1 }
+        note = if is_moved { " (moved from paragraph {cue.number})" } else { "" }
+        accepted.push((place, "  Line {line}{note}: {unwrapped(quotation)}\n    Fix: again\n"))
+      }
+      :rejected(reason, candidates) => {
+        echo = unwrapped(text).replace("~", "\u{fffd}")
+        lines = candidate_lines(paragraphs, candidates)
+        rejected.push("Rejected line {line}: {reason}\n  Cue: {echo}\n{lines}\n")
+      }
     }
   }
 
-  files = [("sheet", sheet.bytes), ("script", script.bytes)]
+  listed = retakes(paragraphs, accepted)
+  summary = "{counted(cues.size, "cue")}: {accepted.size} accepted ({moved} moved) in "
+    + "{counted(listed.size, "retake")}, {rejected.size} rejected\n"
+  sheet_bytes = sheet.bytes.replace("~", [0xff])
+  files = [("sheet", sheet_bytes[..]), ("script", script.bytes)]
   scenarios.run(main.main, autostart: false, files: files, () => {
     result = run_command("sheet script")
-    expect outline(result.stdout) == retake_lines(paragraphs, accepted) + rejected
+    expect result.stdout == (listed + rejected).join("") + summary
     expect result.exit_code == if rejected.is_empty() { 0 } else { 1 }
   })
 }
