@@ -1,5 +1,5 @@
 // Turns a sheet's entries into retakes in reading order, and rejections.
-import ./placing
+import ./placing { Placement }
 import ./script { Passage, Script, Span }
 import ./sheet { Cue, Entry }
 import ./wording { Wording }
@@ -34,10 +34,36 @@ pub spec fn Retake.has_its_sentences(self) -> Bool {
   }
 }
 
+// The edit has this entry's cue, is where the rules put it, and is marked as moved if it was.
+pub spec fn Edit.is_right(self, script: Script, entry: Entry) -> Bool {
+  opaque
+  placement: Placement = if @is_moved { :moved(@passage) } else { :in_place(@passage) }
+  entry.parse() returns cue
+    and cue == @cue
+    and Wording.of(cue.quotation) returns _
+    and placement.is_right(script, cue.paragraph, Wording.of(cue.quotation))
+}
+
+// The reason is true of this entry.
+pub spec fn Reason.is_right(self, script: Script, entry: Entry) -> Bool {
+  opaque
+  match self {
+    :malformed(named) => entry.parse() fails fault and fault == named
+    :unplaced(named, refusal) => entry.parse() returns cue
+      and cue == named
+      and Wording.of(cue.quotation) returns _
+      and Placement.refused(refusal).is_right(script, cue.paragraph, Wording.of(cue.quotation))
+  }
+}
+
 type Outcome = accepted(Edit) | rejected(Reason)
 
 fn judge(script: Script, entry: Entry) -> Outcome {
   claim if result is :accepted(accepted) { accepted.cue.line == entry.line }
+  claim match result {
+    :accepted(accepted) => accepted.is_right(script, entry)
+    :rejected(reason) => reason.is_right(script, entry)
+  }
 
   cue = entry.parse() catch fault { return :rejected(:malformed(fault)) }
   match placing.place(script, cue.paragraph, Wording.of(cue.quotation)) {
@@ -99,11 +125,29 @@ pub fn build(script: Script, entries: [Entry]) -> EditList {
       == entries.count(entry => entry.line == line)
   }
 
+  // A cue in the list is one from the sheet, and is where the rules put it.
+  claim every each in all_edits(result.retakes) {
+    any entry in entries { each.is_right(script, entry) }
+  }
+
+  // A cue is only rejected for a reason that's true of it.
+  claim every rejection in result.rejections {
+    entries.has(rejection.entry) and rejection.reason.is_right(script, rejection.entry)
+  }
+
   claim are_in_reading_order(result.retakes)
   claim every retake in result.retakes { retake.has_its_sentences() }
 
   var edits = List<Edit>(), rejections = List<Rejection>()
   for entry in entries {
+    invariant every each in edits {
+      any source in entries { each.is_right(script, source) }
+    }
+
+    invariant every rejection in rejections {
+      entries.has(rejection.entry) and rejection.reason.is_right(script, rejection.entry)
+    }
+
     match judge(script, entry) {
       :accepted(accepted) => edits.push(accepted)
       :rejected(reason) => rejections.push(Rejection { entry, reason })

@@ -25,8 +25,49 @@ spec fn is_stale(script: Script, number: Int, quotation: Wording) -> Bool {
   }
 }
 
+// The rules, as what has to be true of each answer.
+pub spec fn Placement.is_right(self, script: Script, number: Int, quotation: Wording) -> Bool {
+  match self {
+    :in_place(passage) => {
+      paragraph = script.paragraphs.get(passage.span.paragraph) else return false
+      paragraph.number == number
+        and script.is_match(passage, quotation)
+        and every at in 0..paragraph.wording.bytes.size {
+          if paragraph.wording.matches_at(quotation, at) {
+            paragraph.is_in_sentence(at, passage.span.first)
+              and paragraph.is_in_sentence(at + quotation.bytes.size - 1, passage.span.last)
+          }
+        }
+    }
+    :refused(:repeated(candidates)) => {
+      first = candidates.first() else return false
+      index = first.span.paragraph
+      script.paragraphs.get(index)?.number == number
+        and script.has_exactly(candidates, quotation, index, index + 1)
+        and any other in candidates { other.span != first.span }
+    }
+    :moved(passage) => are_stale_matches([passage], script, number, quotation)
+    :refused(:ambiguous(candidates)) =>
+      candidates.size >= 2 and are_stale_matches(candidates, script, number, quotation)
+    :refused(:not_found) => are_stale_matches([], script, number, quotation)
+  }
+}
+
+// The cue is stale, and these are all the matches in the script.
+spec fn are_stale_matches(
+  passages: [Passage],
+  script: Script,
+  number: Int,
+  quotation: Wording,
+) -> Bool {
+  is_stale(script, number, quotation)
+    and script.has_exactly(passages, quotation, 0, script.paragraphs.size)
+}
+
 // Places a cue that names paragraph `number`. It's also stale if there's no such paragraph.
 pub fn place(script: Script, number: Int, quotation: Wording) -> Placement {
+  claim result.is_right(script, number, quotation)
+
   // A cue stays with its paragraph exactly when it isn't stale.
   claim (result is :in_place(_) | :refused(:repeated(_))) == not is_stale(script, number, quotation)
   claim if result is :in_place(passage) {

@@ -17,6 +17,10 @@ pub type Paragraph {
 }
   // All of the wording is in some sentence.
   claim @wording.bytes.size == (@sentences.last()?.end else 0)
+  // No part of it is in two.
+  claim every later in 0..@sentences.size {
+    every earlier in 0..later { @sentences[earlier].end <= @sentences[later].end }
+  }
 
 // `text` is as the script has it, and `end` is where the sentence ends in its paragraph's wording.
 pub data Sentence { text: Text, end: Size }
