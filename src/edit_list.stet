@@ -34,6 +34,14 @@ pub spec fn Retake.has_its_sentences(self) -> Bool {
   }
 }
 
+pub spec fn Retake.has_no_other_sentences(self) -> Bool {
+  not @edits.is_empty() and every sentence in @span.first..=@span.last {
+    any each in @edits {
+      each.passage.span.first <= sentence <= each.passage.span.last
+    }
+  }
+}
+
 // The edit has this entry's cue, is where the rules put it, and is marked as moved if it was.
 pub spec fn Edit.is_right(self, script: Script, entry: Entry) -> Bool {
   opaque
@@ -89,6 +97,7 @@ fn combine(edits: [Edit]) -> List<Retake> {
   claim is_permutation(all_edits(result), edits)
   claim are_in_reading_order(result)
   claim every retake in result { retake.has_its_sentences() }
+  claim every retake in result { retake.has_no_other_sentences() }
 
   in_order = edits.sorted_by(each => {
     (each.passage.span.paragraph, each.passage.span.first, each.passage.start)
@@ -137,6 +146,7 @@ pub fn build(script: Script, entries: [Entry]) -> EditList {
 
   claim are_in_reading_order(result.retakes)
   claim every retake in result.retakes { retake.has_its_sentences() }
+  claim every retake in result.retakes { retake.has_no_other_sentences() }
 
   var edits = List<Edit>(), rejections = List<Rejection>()
   for entry in entries {

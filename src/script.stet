@@ -44,6 +44,7 @@ data Block { line: Int, number: Int, lines: List<Text> }
 
 pub fn Paragraph.new(number: Int, text: Str) -> Paragraph {
   claim result.number == number
+  claim result.sentences.flat_map(sentence => sentence.text.bytes) == text.bytes
 
   var wording = Wording.empty(), found = List<Sentence>()
   for sentence in sentences.split(text) {
@@ -129,6 +130,10 @@ pub fn Script.passages(self, quotation: Wording) -> List<Passage> {
 }
 
 pub fn Script.text_of(self, span: Span) -> Text {
+  claim result.bytes == @paragraphs[span.paragraph].sentences[span.first..span.last + 1].flat_map(
+    sentence => sentence.text.bytes
+  )
+
   sentences = @paragraphs[span.paragraph].sentences[span.first..span.last + 1]
   sentences.map(sentence => sentence.text).join("")
 }

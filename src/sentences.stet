@@ -102,8 +102,12 @@ fn first_sentence_size(text: Str) -> Size {
 
 // Each sentence keeps the space before it, so that together they're the whole paragraph.
 pub fn split(paragraph: Str) -> List<Str> {
+  claim result.flat_map(sentence => sentence.bytes) == paragraph.bytes
+
   var sentences = List<Str>(), rest = paragraph
   while not rest.is_empty() {
+    invariant sentences.flat_map(sentence => sentence.bytes) + rest.bytes == paragraph.bytes
+
     size = first_sentence_size(rest)
     sentences.push(rest[..size])
     rest = rest[size..]
