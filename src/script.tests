@@ -55,3 +55,30 @@ test "a passage has each sentence that the quotation touches, and no other" {
   expect sentences_matching(file, "home. Nobody") == ["We ran home. Nobody followed."]
   expect sentences_matching(file, "followed. It").is_empty()
 }
+
+table Fragment | text: Str {
+  word         | "ran"
+  opening      | " The"
+  stop         | "."
+  wide_stop    | "。"
+  question     | "?"
+  mark         | "”"
+  apostrophe   | "’"
+  hyphen       | "-"
+  wrap         | "\n"
+  accent       | "\u{301}"
+  chinese      | "他"
+}
+
+// The proof in wrapping.stet is about a text that's read in one piece.
+test "reading a paragraph by sentences doesn't change its wording" (fragments: List<Fragment>) {
+  text = fragments.map(fragment => fragment.text).join("")
+  paragraph = Paragraph(1, text)
+  expect paragraph.wording == Wording.of(text)
+
+  var read_so_far = ""
+  for sentence in paragraph.sentences {
+    read_so_far.add(sentence.text)
+    expect sentence.end == Wording.of(read_so_far).bytes.size
+  }
+}

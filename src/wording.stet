@@ -1,4 +1,6 @@
 // Finds a quotation in a text, however either one is wrapped, quoted or capitalized.
+part wrapping
+
 import unicode
 import ./characters { Kind }
 
@@ -51,6 +53,30 @@ fn joint_before(kind: Kind, behind: Behind) -> Joint? {
   }
 }
 
+spec fn behind_after(start: Behind, chars: [Char]) -> Behind {
+  last = chars.last() else return start
+  advance(behind_after(start, chars[..chars.size - 1]), characters.kind(last))
+}
+
+spec fn is_kept(c: Char) -> Bool { characters.kind(c) is :letter | :accent | :symbol }
+
+// The bytes and the joints that these characters add to a wording.
+spec fn bytes_of(chars: [Char]) -> [u8] {
+  last = chars.last() else return []
+  earlier = bytes_of(chars[..chars.size - 1])
+  if is_kept(last) { earlier + "{last}".bytes } else { earlier }
+}
+
+spec fn joints_of(start: Behind, chars: [Char]) -> [Joint] {
+  claim result.size == bytes_of(chars).size
+
+  last = chars.last() else return []
+  earlier = chars[..chars.size - 1]
+  joint = joint_before(characters.kind(last), behind_after(start, earlier))
+    else return joints_of(start, earlier)
+  joints_of(start, earlier) + [joint] + [Joint.inside].repeat("{last}".size - 1)
+}
+
 // Gives one spelling to texts that differ only in case, or in how an accent or ellipsis was typed.
 fn folded(text: Str) -> Text {
   unicode.nfc(unicode.fold_full(unicode.nfd(text))).replace("…", "...")
@@ -59,6 +85,9 @@ fn folded(text: Str) -> Text {
 pub fn Wording.empty() -> Wording { Wording {} }
 
 pub fn Wording.of(text: Str) -> Wording {
+  claim result.bytes == bytes_of(folded(text).char_list())
+  claim result.joints == joints_of(:boundary, folded(text).char_list())
+
   var wording = Wording.empty()
   wording.add(text)
   wording
@@ -66,8 +95,18 @@ pub fn Wording.of(text: Str) -> Wording {
 
 // Appends a text, which starts a new word.
 pub fn Wording.add(edit self, text: Str) {
+  claim @bytes == old @bytes + bytes_of(folded(text).char_list())
+  claim @joints == old @joints + joints_of(:boundary, folded(text).char_list())
+
   var behind = Behind.boundary
-  for c in folded(text).chars {
+  spelling = folded(text)
+  spec var done: [Char] = []
+  for c in spelling.chars {
+    invariant done + _rest.chars.remaining() == spelling.chars.remaining()
+    invariant behind == behind_after(:boundary, done)
+    invariant @bytes == old @bytes + bytes_of(done)
+    invariant @joints == old @joints + joints_of(:boundary, done)
+
     kind = characters.kind(c)
     if joint_before(kind, behind) is some(joint) {
       @bytes.extend("{c}")
@@ -76,6 +115,7 @@ pub fn Wording.add(edit self, text: Str) {
     }
 
     behind = advance(behind, kind)
+    spec done += [c]
   }
 }
 

@@ -139,3 +139,14 @@ test "any run of words and punctuation is found, however each side is wrapped an
 
   expect count("Before “{text}” after", quotation) == 1
 }
+
+// The proof in wrapping.stet starts after folding.
+test "folding leaves each space, quotation mark, hyphen and dash as one of its kind" {
+  for code in 0..0x20000 {
+    c = Char.of(u32(code)) else continue
+    kind = characters.kind(c)
+    if kind is :letter | :accent | :symbol | :invisible { continue }
+
+    expect folded("E{c}E").char_list() is ['e', between, 'e'] and characters.kind(between) == kind
+  }
+}
