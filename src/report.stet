@@ -65,7 +65,7 @@ fn add_candidates(edit out: Text, script: Script, candidates: [Passage]) {
 
 fn add_rejection(edit out: Text, script: Script, rejection: Rejection) {
   out.add("Rejected line {rejection.entry.line}: {explain(script, rejection.reason)}\n")
-  out.add("  Cue: {one_line(rejection.entry.text)}\n")
+  out.add("  Cue: {one_line(rejection.entry.text())}\n")
   if rejection.reason is :unplaced(_, :repeated(candidates) | :ambiguous(candidates)) {
     add_candidates(edit out, script, candidates)
   }

@@ -4,7 +4,9 @@ import ./lines
 import ./wording { Wording }
 
 // One cue as the proofer wrote it, well formed or not. `line` is where it starts.
-pub data Entry { line: Int, text: Text, is_utf8: Bool = true }
+pub data Entry { line: Int, lines: List<Text>, is_utf8: Bool = true }
+
+pub fn Entry.text(self) -> Text { @lines.join("\n") }
 
 pub data Cue { line: Int, paragraph: Int, quotation: Text, correction: Text }
 
@@ -18,41 +20,96 @@ pub type Fault =
 
 // Splits at each bar, apart from those written as `\|`.
 fn fields(text: Str) -> List<Text> {
-  var found = List<Text>(), field = ""
-  for piece in text.split_inclusive('|') {
-    if piece.strip_suffix("\\|") is some(start) {
-      field.add("{start}|")
-    } else if piece.strip_suffix("|") is some(start) {
-      found.push(replace(edit field, "") + start)
+  claim result.size >= 1
+  claim if not text.has('\\') { result.map(field => field.bytes) == text.bytes.parts('|') }
+
+  var found = List<Text>()
+  for piece in text.split('|') {
+    if edit found.last() is some(field) and field.ends_with("\\") {
+      field.truncate(field.size - 1)
+      field.add("|{piece}")
     } else {
-      field.add(piece)
+      found.push(piece)
     }
   }
 
-  found + [field]
+  found
 }
+
+fn is_indented(line: Str) -> Bool { line.chars.first() is some(c) and c.is_space() }
 
 // An indented line continues a cue. The only bar that it may hold is the cue's second, so that a
 // cue that was indented by accident isn't swallowed by the one above.
 fn Entry.is_continued_by(self, line: Str) -> Bool {
-  is_indented = line.chars.first() is some(c) and c.is_space()
   field_count = fields(line).size
-  is_indented and (field_count == 1 or (field_count == 2 and fields(@text).size == 2))
+  is_indented(line) and (field_count == 1 or (field_count == 2 and fields(@text()).size == 2))
+}
+
+// A blank line or a comment.
+pub spec fn is_skipped(line: [u8]) -> Bool {
+  text = line.utf8_lossy()
+  (every c in text.chars { c.is_space() }) or text == "#" or text.starts_with("# ")
+}
+
+// Whether the entry has the file's line at this index, which counts from 0.
+pub spec fn Entry.has_line(self, index: Int) -> Bool { @line <= index + 1 < @line + @lines.size }
+
+// The entry is a run of the file's lines, under the number of the first.
+spec fn Entry.is_from(self, file: [List<u8>]) -> Bool {
+  1 <= @line
+    and 1 <= @lines.size
+    and @line - 1 + @lines.size <= file.size
+    and every offset, text in @lines {
+      text == file[@line - 1 + offset].utf8_lossy() and not is_skipped(file[@line - 1 + offset])
+    }
+    and @is_utf8 == every index in @line - 1..@line - 1 + @lines.size { is_utf8(file[index]) }
 }
 
 // Every line that isn't blank or a comment goes into an entry.
 pub fn entries(file: [u8]) -> List<Entry> {
+  spec all = lines.split(file)
+  claim every index, line in all {
+    is_skipped(line) or any entry in result { entry.has_line(index) }
+  }
+
+  // No line is changed, invented, misnumbered or in two entries.
+  claim every entry in result { entry.is_from(all) }
+  claim every later in 0..result.size {
+    every earlier in 0..later {
+      result[earlier].line + result[earlier].lines.size <= result[later].line
+    }
+  }
+
+  // A line that could be a whole cue, or isn't indented, is never swallowed by the one above.
+  claim every entry in result {
+    every offset in 1..entry.lines.size {
+      is_indented(entry.lines[offset]) and fields(entry.lines[offset]).size < 3
+    }
+  }
+
   var found = List<Entry>(), is_in_entry = false
   for index, bytes in lines.split(file) {
-    (text, is_utf8) = (bytes.utf8_lossy(), bytes.utf8() is not none)
+    invariant every entry in found {
+      entry.is_from(all) and entry.line + entry.lines.size <= index + 1
+    }
+
+    invariant if is_in_entry {
+      found.last() is some(entry) and entry.line + entry.lines.size == index + 1
+    }
+
+    invariant every earlier in 0..index {
+      is_skipped(all[earlier]) or any entry in found { entry.has_line(earlier) }
+    }
+
+    (text, is_valid) = (bytes.utf8_lossy(), bytes.utf8() is not none)
     if lines.is_blank(text) or lines.is_comment(text) {
       is_in_entry = false
     } else if is_in_entry and found[found.size - 1].is_continued_by(text) {
       edit entry = found[found.size - 1]
-      entry.text.add("\n{text}")
-      entry.is_utf8 = entry.is_utf8 and is_utf8
+      entry.lines.push(text)
+      entry.is_utf8 = entry.is_utf8 and is_valid
     } else {
-      found.push(Entry { line: index + 1, text, is_utf8 })
+      found.push(Entry { line: index + 1, lines: [text], is_utf8: is_valid })
       is_in_entry = true
     }
   }
@@ -60,10 +117,35 @@ pub fn entries(file: [u8]) -> List<Entry> {
   found
 }
 
+spec fn Entry.has_fault(self, fault: Fault, written: [Text]) -> Bool {
+  match fault {
+    :not_utf8 => not @is_utf8
+    :too_few_fields => written.size < 3
+    :too_many_fields => written.size > 3
+    :bad_number => written.size == 3 and lines.parse_number(unicode.trim(written[0])) is none
+    :no_quotation => written.size == 3 and Wording.of(unicode.trim(written[1])).bytes.is_empty()
+    :no_correction => written.size == 3 and unicode.trim(written[2]).is_empty()
+  }
+}
+
 pub fn Entry.parse(self) -> Cue {
+  // It's refused exactly when it has a fault, and for one that it has.
+  spec written = fields(@text())
+  claim if fails fault { @has_fault(fault, written) }
+  claim if succeeds {
+    every fault: Fault { not @has_fault(fault, written) }
+  }
+
+  claim if succeeds {
+    result.line == @line
+      and result.paragraph == lines.parse_number(unicode.trim(written[0]))
+      and result.quotation == unicode.trim(written[1])
+      and result.correction == unicode.trim(written[2])
+  }
+
   if not @is_utf8 { fail Fault.not_utf8 }
 
-  parts = fields(@text).map(field => Text(unicode.trim(field)))
+  parts = fields(@text()).map(field => Text(unicode.trim(field)))
   if parts.size > 3 { fail Fault.too_many_fields }
   [number, quotation, correction] = parts else fail Fault.too_few_fields
   paragraph = lines.parse_number(number) else fail Fault.bad_number

@@ -55,7 +55,7 @@ test "the entries hold every line that isn't blank or a comment, under its own n
 
   found = entries(sheet.map(line => line.text).join(each("\n", "\r\n", "\r")))
   for entry in found {
-    for offset, text in entry.text.lines() { held.push((entry.line + offset, text)) }
+    for offset, text in entry.lines { held.push((entry.line + offset, text)) }
   }
 
   expect held == wanted
