@@ -18,6 +18,12 @@ pub fn is_blank(line: Str) -> Bool {
 // The space is required, so that a cue for paragraph "#12" isn't skipped without a word.
 pub fn is_comment(line: Str) -> Bool { line == "#" or line.starts_with("# ") }
 
+// A blank line or a comment.
+pub spec fn is_skipped(line: [u8]) -> Bool {
+  text = line.utf8_lossy()
+  (every c in text.chars { c.is_space() }) or text == "#" or text.starts_with("# ")
+}
+
 pub fn parse_number(digits: Str) -> Int? { Int.of(try digits.to_u64()) }
 
 expect split("\u{feff}a\r\nb\r\rc\nd") == ["a", "b", "", "c", "d"].map(line => line.bytes.list())

@@ -144,6 +144,26 @@ fn parse_first_line(line: Str) -> (Int, Str)? {
   (try lines.parse_number(digits), try text)
 }
 
+spec fn Block.has_line(self, index: Int) -> Bool { @line <= index + 1 < @line + @lines.size }
+
+// The block is a numbered line of the file, and all that follows up to a blank line or the end.
+spec fn Block.is_from(self, file: [List<u8>]) -> Bool {
+  1 <= @line
+    and 1 <= @lines.size
+    and @line - 1 + @lines.size <= file.size
+    and parse_first_line(file[@line - 1].utf8_lossy()) is some((number, text))
+    and number == @number
+    and text == @lines[0]
+    and every offset in 1..@lines.size {
+      @lines[offset].bytes == file[@line - 1 + offset] and not lines.is_blank(@lines[offset])
+    }
+}
+
+spec fn Block.is_ended(self, file: [List<u8>]) -> Bool {
+  below = file.get(@line - 1 + @lines.size) else return true
+  lines.is_blank(below.utf8_lossy())
+}
+
 // Only a blank line ends a paragraph, since wrapping can put anything at the start of a line.
 fn read_blocks(file: [u8]) -> List<Block> {
   claim if succeeds {
@@ -152,8 +172,33 @@ fn read_blocks(file: [u8]) -> List<Block> {
     }
   }
 
+  // No text is skipped, and no paragraph is cut short.
+  spec all = lines.split(file)
+  claim if succeeds {
+    every index, line in all {
+      lines.is_skipped(line) or any block in result { block.has_line(index) }
+    }
+  }
+
+  claim if succeeds {
+    every block in result { block.is_from(all) and block.is_ended(all) }
+  }
+
   var blocks = List<Block>(), is_in_paragraph = false
   for index, bytes in lines.split(file) {
+    invariant every block in blocks { block.is_from(all) }
+    invariant every at, block in blocks {
+      if is_in_paragraph and at == blocks.size - 1 {
+        block.line + block.lines.size == index + 1
+      } else {
+        block.is_ended(all)
+      }
+    }
+
+    invariant every earlier in 0..index {
+      lines.is_skipped(all[earlier]) or any block in blocks { block.has_line(earlier) }
+    }
+
     line = bytes.utf8() else fail Error { line: index + 1, problem: :not_utf8 }
     if lines.is_blank(line) {
       is_in_paragraph = false
@@ -194,6 +239,16 @@ fn Block.check_wrapped_numbers(self, next: Int?) {
 
 // Any fault refuses the whole script, since text that was skipped could hold a second match.
 pub fn parse(file: [u8]) -> Script {
+  claim if succeeds {
+    read_blocks(file) returns blocks
+      and result.paragraphs.size == blocks.size
+      and every index, paragraph in result.paragraphs {
+        paragraph.number == blocks[index].number
+          and paragraph.sentences.flat_map(sentence => sentence.text.bytes)
+            == blocks[index].lines.join("\n")
+      }
+  }
+
   blocks = read_blocks(file)
   for index, block in blocks { block.check_wrapped_numbers(blocks.get(index + 1)?.number) }
 

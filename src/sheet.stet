@@ -45,12 +45,6 @@ fn Entry.is_continued_by(self, line: Str) -> Bool {
   is_indented(line) and (field_count == 1 or (field_count == 2 and fields(@text()).size == 2))
 }
 
-// A blank line or a comment.
-pub spec fn is_skipped(line: [u8]) -> Bool {
-  text = line.utf8_lossy()
-  (every c in text.chars { c.is_space() }) or text == "#" or text.starts_with("# ")
-}
-
 // Whether the entry has the file's line at this index, which counts from 0.
 pub spec fn Entry.has_line(self, index: Int) -> Bool { @line <= index + 1 < @line + @lines.size }
 
@@ -60,7 +54,8 @@ spec fn Entry.is_from(self, file: [List<u8>]) -> Bool {
     and 1 <= @lines.size
     and @line - 1 + @lines.size <= file.size
     and every offset, text in @lines {
-      text == file[@line - 1 + offset].utf8_lossy() and not is_skipped(file[@line - 1 + offset])
+      text == file[@line - 1 + offset].utf8_lossy()
+        and not lines.is_skipped(file[@line - 1 + offset])
     }
     and @is_utf8 == every index in @line - 1..@line - 1 + @lines.size { is_utf8(file[index]) }
 }
@@ -69,7 +64,7 @@ spec fn Entry.is_from(self, file: [List<u8>]) -> Bool {
 pub fn entries(file: [u8]) -> List<Entry> {
   spec all = lines.split(file)
   claim every index, line in all {
-    is_skipped(line) or any entry in result { entry.has_line(index) }
+    lines.is_skipped(line) or any entry in result { entry.has_line(index) }
   }
 
   // No line is changed, invented, misnumbered or in two entries.
@@ -98,7 +93,7 @@ pub fn entries(file: [u8]) -> List<Entry> {
     }
 
     invariant every earlier in 0..index {
-      is_skipped(all[earlier]) or any entry in found { entry.has_line(earlier) }
+      lines.is_skipped(all[earlier]) or any entry in found { entry.has_line(earlier) }
     }
 
     (text, is_valid) = (bytes.utf8_lossy(), bytes.utf8() is not none)
