@@ -1,7 +1,7 @@
 // Writes an edit list as text.
 import ./display { one_line }
-import ./edit_list { EditList, Reason, Rejection, Retake }
-import ./script { Passage, Problem, Script, Span }
+import ./edit_list { Edit, EditList, Reason, Rejection, Retake }
+import ./script { Problem, Script, Span }
 import ./sheet { Fault }
 
 table explain_fault(fault: Fault) -> Str {
@@ -44,31 +44,91 @@ fn location(script: Script, span: Span) -> Text {
   "{paragraph}, sentences {span.first + 1}-{span.last + 1}"
 }
 
-fn add_retake(edit out: Text, script: Script, number: Int, retake: Retake) {
-  out.add("Retake {number}: {location(script, retake.span)}\n")
-  out.add("  Read: {one_line(script.text_of(retake.span))}\n")
-  for each in retake.edits {
-    cue = each.cue
-    moved = if each.is_moved { " (moved from paragraph {cue.paragraph})" } else { "" }
-    out.add("  Line {cue.line}{moved}: {one_line(cue.quotation)}\n")
-    out.add("    Fix: {one_line(cue.correction)}\n")
+proof fn containing_is_transitive(whole: [u8], part: [u8], inner: [u8]) {
+  claim if whole.contains(part) and part.contains(inner) { whole.contains(inner) }
+
+  prove every i in 0..=whole.size {
+    every j in 0..=part.size {
+      if appears_at(whole, part, i) and appears_at(part, inner, j) {
+        appears_at(whole, inner, i + j)
+      }
+    }
   }
 }
 
-fn add_candidates(edit out: Text, script: Script, candidates: [Passage]) {
-  for same in candidates.chunks_by(passage => passage.span) {
-    span = same[0].span
-    count = if same.size > 1 { " ({same.size} matches)" } else { "" }
-    out.add("  {location(script, span)}{count}: {one_line(script.text_of(span))}\n")
-  }
+proof fn join_contains_both(a: [u8], b: [u8]) {
+  claim (a + b).contains(a) and (a + b).contains(b)
+
+  prove appears_at(a + b, a, 0) and appears_at(a + b, b, a.size)
 }
 
-fn add_rejection(edit out: Text, script: Script, rejection: Rejection) {
-  out.add("Rejected line {rejection.entry.line}: {explain(script, rejection.reason)}\n")
-  out.add("  Cue: {one_line(rejection.entry.text())}\n")
+fn joined(parts: [Text]) -> Text {
+  claim every part in parts { result.contains(part) }
+
+  var whole = ""
+  for at, part in parts {
+    invariant every earlier in parts[..at] { whole.contains(earlier) }
+
+    proof join_contains_both(whole, part)
+    prove every earlier in parts[..at] { (whole.bytes + part.bytes).contains(earlier) } by {
+      containing_is_transitive(whole.bytes + part.bytes, whole, earlier)
+    }
+
+    whole.add(part)
+  }
+
+  whole
+}
+
+fn edit_text(each: Edit) -> Text {
+  claim result.starts_with(
+    if each.is_moved { "  Line {each.cue.line} (moved from " } else { "  Line {each.cue.line}: " }
+  )
+  claim result.ends_with("{one_line(each.cue.correction)}\n")
+
+  cue = each.cue
+  moved = if each.is_moved { " (moved from paragraph {cue.paragraph})" } else { "" }
+  "  Line {cue.line}{moved}: {one_line(cue.quotation)}\n    Fix: {one_line(cue.correction)}\n"
+}
+
+fn retake_text(script: Script, number: Int, retake: Retake) -> Text {
+  claim result.contains("  Read: {one_line(script.text_of(retake.span))}\n")
+  claim every each in retake.edits { result.contains(edit_text(each)) }
+
+  heading = "Retake {number}: {location(script, retake.span)}\n"
+  sentences = "  Read: {one_line(script.text_of(retake.span))}\n"
+  joined([heading, sentences].list() + retake.edits.map(edit_text) + ["\n"])
+}
+
+fn candidate_text(script: Script, span: Span, matches: Int) -> Text {
+  claim result.starts_with("  {location(script, span)}")
+  claim result.ends_with(": {one_line(script.text_of(span))}\n")
+
+  count = if matches > 1 { " ({matches} matches)" } else { "" }
+  "  {location(script, span)}{count}: {one_line(script.text_of(span))}\n"
+}
+
+fn rejection_text(script: Script, rejection: Rejection) -> Text {
+  claim result.contains(
+    "Rejected line {rejection.entry.line}: {explain(script, rejection.reason)}\n"
+  )
+  claim if rejection.reason is :unplaced(_, :repeated(candidates) | :ambiguous(candidates)) {
+    every same in candidates.chunks_by(passage => passage.span) {
+      result.contains(candidate_text(script, same[0].span, same.size))
+    }
+  }
+
+  var lines: List<Text> = [
+    "Rejected line {rejection.entry.line}: {explain(script, rejection.reason)}\n",
+    "  Cue: {one_line(rejection.entry.text())}\n",
+  ]
+
   if rejection.reason is :unplaced(_, :repeated(candidates) | :ambiguous(candidates)) {
-    add_candidates(edit out, script, candidates)
+    runs = candidates.chunks_by(passage => passage.span)
+    lines += runs.map(same => candidate_text(script, same[0].span, same.size))
   }
+
+  joined(lines + ["\n"])
 }
 
 fn summary(list: EditList) -> Text {
@@ -82,16 +142,14 @@ fn summary(list: EditList) -> Text {
 }
 
 pub fn render(script: Script, list: EditList) -> Text {
-  var out = ""
-  for index, retake in list.retakes {
-    add_retake(edit out, script, index + 1, retake)
-    out.add("\n")
+  claim every index, retake in list.retakes {
+    result.contains(retake_text(script, index + 1, retake))
   }
 
-  for rejection in list.rejections {
-    add_rejection(edit out, script, rejection)
-    out.add("\n")
-  }
+  claim every rejection in list.rejections { result.contains(rejection_text(script, rejection)) }
 
-  out + summary(list)
+  retakes =
+    List.filled_by(list.retakes.size, index => retake_text(script, index + 1, list.retakes[index]))
+  rejections = list.rejections.map(rejection => rejection_text(script, rejection))
+  joined(retakes + rejections + [summary(list)])
 }
