@@ -95,6 +95,10 @@ proof fn last_edits_come_last(retakes: [Retake]) {
 // Cues that share a sentence become one retake, and so does a chain of them.
 fn combine(edits: [Edit]) -> List<Retake> {
   claim is_permutation(all_edits(result), edits)
+  claim every each in edits {
+    any retake in result { retake.edits.has(each) }
+  }
+
   claim are_in_reading_order(result)
   claim every retake in result { retake.has_its_sentences() }
   claim every retake in result { retake.has_no_other_sentences() }
@@ -106,6 +110,10 @@ fn combine(edits: [Edit]) -> List<Retake> {
   var retakes = List<Retake>()
   for at, next in in_order {
     invariant all_edits(retakes) == in_order[..at]
+    invariant every each in in_order[..at] {
+      any retake in retakes { retake.edits.has(each) }
+    }
+
     invariant if retakes.last() is some(retake) {
       every later in in_order[at..] {
         (retake.span.paragraph, retake.span.first)
@@ -134,6 +142,12 @@ pub fn build(script: Script, entries: [Entry]) -> EditList {
       == entries.count(entry => entry.line == line)
   }
 
+  claim every entry in entries {
+    (any retake in result.retakes {
+      any each in retake.edits { each.cue.line == entry.line }
+    }) or any rejection in result.rejections { rejection.entry.line == entry.line }
+  }
+
   // A cue in the list is one from the sheet, and is where the rules put it.
   claim every each in all_edits(result.retakes) {
     any entry in entries { each.is_right(script, entry) }
@@ -149,7 +163,12 @@ pub fn build(script: Script, entries: [Entry]) -> EditList {
   claim every retake in result.retakes { retake.has_no_other_sentences() }
 
   var edits = List<Edit>(), rejections = List<Rejection>()
-  for entry in entries {
+  for at, entry in entries {
+    invariant every done in entries[..at] {
+      (any each in edits { each.cue.line == done.line })
+        or any rejection in rejections { rejection.entry.line == done.line }
+    }
+
     invariant every each in edits {
       any source in entries { each.is_right(script, source) }
     }

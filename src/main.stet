@@ -32,6 +32,32 @@ fn read_file(file: cli.File) -> List<u8> {
 }
 
 fn run(options: Options) -> Status {
+  // What's printed is the report on the two files, and nothing else.
+  claim if succeeds {
+    any read_file(sheet_name) returned sheet_bytes {
+      any read_file(script_name) returned script_bytes {
+        sheet_name == options.sheet
+          and script_name == options.script
+          and script.parse(script_bytes) returns read_script
+          and io.printed()
+            == report.render(
+              read_script,
+              edit_list.build(read_script, sheet.entries(sheet_bytes)),
+            ).bytes
+      }
+    }
+  }
+
+  // No cue is lost between the sheet and the output, and exit code 0 means that all were accepted.
+  claim if succeeds {
+    any read_file(name) returned bytes {
+      name == options.sheet and io.printed() is some(out) and every entry in sheet.entries(bytes) {
+        report.lists_line(out, entry.line)
+          or (result is :some_rejected and report.rejects_line(out, entry.line))
+      }
+    }
+  }
+
   entries = sheet.entries(read_file(options.sheet))
   script_file = read_file(options.script)
   parsed = script.parse(script_file) catch e {

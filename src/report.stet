@@ -56,6 +56,21 @@ proof fn containing_is_transitive(whole: [u8], part: [u8], inner: [u8]) {
   }
 }
 
+proof fn listed_in_part(whole: [u8], part: [u8], line: Int) {
+  about whole.contains(part), lists_line(part, line)
+  claim if whole.contains(part) and lists_line(part, line) { lists_line(whole, line) }
+
+  containing_is_transitive(whole, part, "  Line {line}: ")
+  containing_is_transitive(whole, part, "  Line {line} (moved from ")
+}
+
+proof fn rejected_in_part(whole: [u8], part: [u8], line: Int) {
+  about whole.contains(part), rejects_line(part, line)
+  claim if whole.contains(part) and rejects_line(part, line) { rejects_line(whole, line) }
+
+  containing_is_transitive(whole, part, "Rejected line {line}: ")
+}
+
 proof fn join_contains_both(a: [u8], b: [u8]) {
   claim (a + b).contains(a) and (a + b).contains(b)
 
@@ -84,6 +99,7 @@ fn edit_text(each: Edit) -> Text {
   claim result.starts_with(
     if each.is_moved { "  Line {each.cue.line} (moved from " } else { "  Line {each.cue.line}: " }
   )
+  claim lists_line(result, each.cue.line)
   claim result.ends_with("{one_line(each.cue.correction)}\n")
 
   cue = each.cue
@@ -94,6 +110,7 @@ fn edit_text(each: Edit) -> Text {
 fn retake_text(script: Script, number: Int, retake: Retake) -> Text {
   claim result.contains("  Read: {one_line(script.text_of(retake.span))}\n")
   claim every each in retake.edits { result.contains(edit_text(each)) }
+  claim every each in retake.edits { lists_line(result, each.cue.line) }
 
   heading = "Retake {number}: {location(script, retake.span)}\n"
   sentences = "  Read: {one_line(script.text_of(retake.span))}\n"
@@ -109,6 +126,7 @@ fn candidate_text(script: Script, span: Span, matches: Int) -> Text {
 }
 
 fn rejection_text(script: Script, rejection: Rejection) -> Text {
+  claim rejects_line(result, rejection.entry.line)
   claim result.contains(
     "Rejected line {rejection.entry.line}: {explain(script, rejection.reason)}\n"
   )
@@ -141,12 +159,26 @@ fn summary(list: EditList) -> Text {
     + "{rejected.with_commas()} rejected\n"
 }
 
+// The report has an edit for the cue that starts on this line of the sheet.
+pub spec fn lists_line(report: [u8], line: Int) -> Bool {
+  report.contains("  Line {line}: ") or report.contains("  Line {line} (moved from ")
+}
+
+pub spec fn rejects_line(report: [u8], line: Int) -> Bool {
+  report.contains("Rejected line {line}: ")
+}
+
 pub fn render(script: Script, list: EditList) -> Text {
   claim every index, retake in list.retakes {
     result.contains(retake_text(script, index + 1, retake))
   }
 
   claim every rejection in list.rejections { result.contains(rejection_text(script, rejection)) }
+  claim every retake in list.retakes {
+    every each in retake.edits { lists_line(result, each.cue.line) }
+  }
+
+  claim every rejection in list.rejections { rejects_line(result, rejection.entry.line) }
 
   retakes =
     List.filled_by(list.retakes.size, index => retake_text(script, index + 1, list.retakes[index]))
