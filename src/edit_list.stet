@@ -169,14 +169,6 @@ pub fn build(script: Script, entries: [Entry]) -> EditList {
         or any rejection in rejections { rejection.entry.line == done.line }
     }
 
-    invariant every each in edits {
-      any source in entries { each.is_right(script, source) }
-    }
-
-    invariant every rejection in rejections {
-      entries.has(rejection.entry) and rejection.reason.is_right(script, rejection.entry)
-    }
-
     match judge(script, entry) {
       :accepted(accepted) => edits.push(accepted)
       :rejected(reason) => rejections.push(Rejection { entry, reason })

@@ -44,53 +44,21 @@ fn location(script: Script, span: Span) -> Text {
   "{paragraph}, sentences {span.first + 1}-{span.last + 1}"
 }
 
-proof fn containing_is_transitive(whole: [u8], part: [u8], inner: [u8]) {
-  claim if whole.contains(part) and part.contains(inner) { whole.contains(inner) }
-
-  prove every i in 0..=whole.size {
-    every j in 0..=part.size {
-      if appears_at(whole, part, i) and appears_at(part, inner, j) {
-        appears_at(whole, inner, i + j)
-      }
-    }
-  }
-}
-
 proof fn listed_in_part(whole: [u8], part: [u8], line: Int) {
   about whole.contains(part), lists_line(part, line)
   claim if whole.contains(part) and lists_line(part, line) { lists_line(whole, line) }
-
-  containing_is_transitive(whole, part, "  Line {line}: ")
-  containing_is_transitive(whole, part, "  Line {line} (moved from ")
 }
 
 proof fn rejected_in_part(whole: [u8], part: [u8], line: Int) {
   about whole.contains(part), rejects_line(part, line)
   claim if whole.contains(part) and rejects_line(part, line) { rejects_line(whole, line) }
-
-  containing_is_transitive(whole, part, "Rejected line {line}: ")
-}
-
-proof fn join_contains_both(a: [u8], b: [u8]) {
-  claim (a + b).contains(a) and (a + b).contains(b)
-
-  prove appears_at(a + b, a, 0) and appears_at(a + b, b, a.size)
 }
 
 fn joined(parts: [Text]) -> Text {
   claim every part in parts { result.contains(part) }
 
   var whole = ""
-  for at, part in parts {
-    invariant every earlier in parts[..at] { whole.contains(earlier) }
-
-    proof join_contains_both(whole, part)
-    prove every earlier in parts[..at] { (whole.bytes + part.bytes).contains(earlier) } by {
-      containing_is_transitive(whole.bytes + part.bytes, whole, earlier)
-    }
-
-    whole.add(part)
-  }
+  for part in parts { whole.add(part) }
 
   whole
 }

@@ -195,10 +195,6 @@ fn read_blocks(file: [u8]) -> List<Block> {
       }
     }
 
-    invariant every earlier in 0..index {
-      lines.is_skipped(all[earlier]) or any block in blocks { block.has_line(earlier) }
-    }
-
     line = bytes.utf8() else fail Error { line: index + 1, problem: :not_utf8 }
     if lines.is_blank(line) {
       is_in_paragraph = false

@@ -106,8 +106,6 @@ pub fn split(paragraph: Str) -> List<Str> {
 
   var sentences = List<Str>(), rest = paragraph
   while not rest.is_empty() {
-    invariant sentences.flat_map(sentence => sentence.bytes) + rest.bytes == paragraph.bytes
-
     size = first_sentence_size(rest)
     sentences.push(rest[..size])
     rest = rest[size..]

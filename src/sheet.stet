@@ -92,10 +92,6 @@ pub fn entries(file: [u8]) -> List<Entry> {
       found.last() is some(entry) and entry.line + entry.lines.size == index + 1
     }
 
-    invariant every earlier in 0..index {
-      lines.is_skipped(all[earlier]) or any entry in found { entry.has_line(earlier) }
-    }
-
     (text, is_valid) = (bytes.utf8_lossy(), bytes.utf8() is not none)
     if lines.is_blank(text) or lines.is_comment(text) {
       is_in_entry = false

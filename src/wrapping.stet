@@ -92,14 +92,17 @@ pub proof fn filler_never_hides_a_match(
 
   claim Wording.of(text).matches_at(Wording.of(quotation), bytes_of(before).size)
 
+  // The match starts at a word's edge, and from there the two wordings agree.
   middle = text_chars(pieces)
   start = behind_after(:boundary, before)
   word_start_is_an_edge(before, pieces[0].in_text, pieces[0].c)
   pieces_agree(start, pieces)
 
+  // The quotation has nothing more.
   reads_in_parts(:boundary, quotation_chars(pieces), quotation_end)
   filler_adds_nothing(behind_after(:boundary, quotation_chars(pieces)), quotation_end)
 
+  // Whatever follows in the text starts a new word.
   reads_in_parts(:boundary, before, middle)
   reads_in_parts(:boundary, before + middle, text_end)
   filler_adds_nothing(behind_after(:boundary, before + middle), text_end)
@@ -125,8 +128,6 @@ pub proof fn wrapped_and_quoted_words_are_the_same() {
     Piece { c: 'b', in_text: ['-', '\n', '“'], in_quotation: [] },
     Piece { c: 'c', in_text: [' '], in_quotation: ['\n'] },
   ])
-
-  prove is_word_break(['-', '\n', '“'], 0)
 }
 
 // The rest of this file is steps toward `filler_never_hides_a_match`.
@@ -136,10 +137,7 @@ proof fn reads_in_parts(start: Behind, a: [Char], b: [Char]) {
   claim bytes_of(a + b) == bytes_of(a) + bytes_of(b)
   claim joints_of(start, a + b) == joints_of(start, a) + joints_of(behind_after(start, a), b)
 
-  if not b.is_empty() {
-    reads_in_parts(start, a, b[..b.size - 1])
-    prove (a + b)[..(a + b).size - 1] == a + b[..b.size - 1]
-  }
+  if not b.is_empty() { reads_in_parts(start, a, b[..b.size - 1]) }
 }
 
 proof fn first_joint(start: Behind, chars: [Char]) {
@@ -162,8 +160,6 @@ proof fn filler_adds_nothing(start: Behind, filler: [Char]) {
 proof fn word_start_is_an_edge(before: [Char], filler: [Char], next: Char) {
   require is_filler(filler), is_word_start(before, filler, next)
   claim is_edge(behind_after(behind_after(:boundary, before), filler), next)
-
-  filler_adds_nothing(behind_after(:boundary, before), filler)
 }
 
 spec fn is_edge(behind: Behind, next: Char) -> Bool {
@@ -184,23 +180,12 @@ proof fn word_break_joins(filler: [Char], at: Int, size: Int) {
     behind is :word | :soft_hyphen | :mark | :soft_and_mark
   }
 
-  if size > 0 {
-    word_break_joins(filler, at, size - 1)
-    prove filler[..size][..size - 1] == filler[..size - 1]
-  }
-}
-
-proof fn marks_join(filler: [Char]) {
-  require every c in filler { is_mark(c) }
-  claim behind_after(:word, filler) is :word | :soft_hyphen | :mark | :soft_and_mark
-
-  if not filler.is_empty() { marks_join(filler[..filler.size - 1]) }
+  if size > 0 { word_break_joins(filler, at, size - 1) }
 }
 
 proof fn joining_leaves_no_gap(filler: [Char]) {
   claim if can_join(filler) { behind_after(:word, filler).next_letter != :gap }
 
-  if every c in filler { is_mark(c) } { marks_join(filler) }
   prove every at in 0..filler.size {
     if is_word_break(filler, at) { behind_after(:word, filler).next_letter != :gap }
   } by {
@@ -221,7 +206,6 @@ proof fn reads_piece(start: Behind, earlier: [Char], filler: [Char], c: Char) {
 
   reads_in_parts(start, earlier, filler)
   filler_adds_nothing(behind_after(start, earlier), filler)
-  prove (earlier + filler + [c])[..(earlier + filler).size] == earlier + filler
 }
 
 spec fn have_no_clash(ours: [Joint], theirs: [Joint]) -> Bool {
