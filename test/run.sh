@@ -30,5 +30,11 @@ expect_text out '1 accepted'
 expect_exit 2 "$PROGRAM" missing "$examples/script.txt"
 expect_text err 'no such file or folder'
 
+# A list that couldn't be written mustn't pass for a whole one.
+if [ -w /dev/full ]; then
+  expect_exit 3 sh -c '"$0" "$@" > /dev/full' "$PROGRAM" "$examples/sheet.txt" "$examples/script.txt"
+  expect_text err 'the output is incomplete'
+fi
+
 expect_exit 0 "$PROGRAM" --help
 expect_text out usage
