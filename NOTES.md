@@ -4,6 +4,7 @@
 - **May paragraphs follow each other with no blank line?** Not any longer. `[1] It rained.` with `[2] We ran.` directly below could as well be one paragraph, wrapped before a note's number, and a wrong guess breaks rule 4 silently. So a script that's written that way is refused until it's given blank lines.
 - **What if a quotation appears more than once in the paragraph that its cue names?** The cue isn't stale, and SPEC.md doesn't cover it. If every appearance needs the same retake, the cue is accepted. Otherwise it's rejected with its candidates, since taking the first could retake the wrong sentence.
 - **Do capitals and dashes count?** SPEC.md only says that wrapping and quotation marks don't. These are ignored too, because a match that's missed in the right paragraph can send a cue to the wrong one.
+- **Is an apostrophe a quotation mark?** Its shape makes no difference, but between two letters it's taken as spelling, so "dont" doesn't match "don't". Otherwise a stale "well" could be moved to "we'll". The cost is that a single quotation mark inside a word can't be left out.
 
 ## Rules that must always hold
 1. No cue is lost. Each one, however malformed, is in the edit list or is rejected with its line number and a reason, and never both.

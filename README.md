@@ -45,15 +45,26 @@ A quotation matches whole words within one paragraph. Line wrapping, quotation m
 
 ## What's proved, and what's tested
 
-The proofs start from the cues and sentences that were read, with wrapping and quotation marks already taken out. For every such input:
+These are proved for every run that prints its report:
 
-- The search finds every match for a quotation, and nothing else.
-- A cue whose quotation is in the paragraph it names is never moved.
-- A stale cue is moved exactly when one passage in the whole script matches. If several do, it's refused, and its candidates are all of them.
-- A match is given the sentences from the one where it starts to the one where it ends, and a retake covers the sentences of each of its cues.
-- Each cue that was read ends up in one retake or one rejection.
-- Retakes are in reading order, and no sentence is in two.
+- **No cue is lost.** Each line of the sheet that isn't blank or a comment belongs to one cue, and each cue ends up in one retake or one rejection. The printed report names it by its line number.
+- **A cue is rejected only for a reason that's true of it,** and a well-formed one that the rules can place is accepted.
+- **Each cue in the list is in the right place.** One whose quotation is in the paragraph it names is never moved. A stale one is moved exactly when one passage in the whole script matches. If several do, it's rejected, and its candidates are all of them.
+- **The search finds every match** for a quotation, and nothing else.
+- **No text in the script is skipped,** and a paragraph runs to a blank line, however it's wrapped.
+- **A retake has the sentences that its cues quote from,** and no others. Retakes are in reading order, and no sentence is in two.
+- **The report shows** each retake's sentences, each correction, and each rejection's reason and candidates.
 
-The rest is only tested: reading the two formats, ignoring wrapping and quotation marks, finding where sentences end, carrying each cue's placement into the list, and printing it. The tests compare the report with a separate model on generated sheets, and run 3,000 cues against a 3 MB script, which takes about a second.
+**Line wrapping and quotation marks never hide a match** is proved in src/wrapping.stet. If a quotation has the same words and punctuation as part of a text, it matches, whatever spaces, line breaks, quotation marks, hyphens and dashes each has between them. Inside a word, either may have quotation marks, or a hyphen with a line break after it. An apostrophe between two letters is spelling, so "we'll" isn't "well".
+
+The proofs stop at these steps, which are only tested:
+
+- Folding capitals and accents, which comes before the proof about wrapping, and telling which characters are letters, spaces or quotation marks, beyond the common spaces and marks.
+- Finding where sentences end, and that a paragraph read sentence by sentence has the same wording, and the same sentence ends, as its text.
+- Reading CR line endings, a byte order mark, `\|` and paragraph numbers, and joining a wrapped cue's lines.
+- Which scripts are refused, including those with a doubtful number in brackets.
+- The report's wording, numbering, order and summary, undoing the wrapping for display, and that nothing is printed twice.
+
+The tests compare the whole report with a separate model, on generated scripts and sheets that include malformed cues. They also run 3,000 cues against a 3 MB script, which takes about a second. No rule is left to a check at run time.
 
 Sentence ends are a judgment, tuned for English. When in doubt it keeps two sentences together, but an abbreviation that it doesn't know, followed by a capital, ends a sentence early. The lists are at the top of src/sentences.stet.
