@@ -25,6 +25,11 @@ test "a cue isn't swallowed by the line above, or mistaken for a comment" {
   expect starting_lines("1 | a | b\n\n  stray\nunindented\n#4 | a | b") == [1, 3, 4, 5]
 }
 
+test "a malformed cue isn't swallowed when the sheet is indented, or its numbers are lined up" {
+  expect starting_lines("  9 | at dusk | not dust\n 10 Nobody slept, too fast") == [1, 2]
+  expect starting_lines("  9 | at dusk\n  10 | Nobody slept") == [1, 2]
+}
+
 test "each fault is named" {
   expect cues(each("oops", "1 | a")) fails :too_few_fields
   expect cues("1 | a | b | c") fails :too_many_fields
