@@ -59,6 +59,13 @@ table Lead | text: Str {
   comment  | "# 1 | cat | again\n"
 }
 
+// What every line of every cue starts with, which makes no difference to the report.
+table Margin | text: Str {
+  flush      | ""
+  spaces     | "  "
+  tab        | "\t"
+}
+
 data Cue { lead: Lead, number: Number, source: Source, flaw: Flaw? }
 data Match { number: Int, first: Int, last: Int, start: Int }
 
@@ -190,7 +197,8 @@ fn counted(count: Int, noun: Str) -> Text {
   "{count} {noun}" + if count == 1 { "" } else { "s" }
 }
 
-test "the report agrees with the model" (paragraphs: Paragraphs, cues: List<Cue>) with scenarios {
+test "the report agrees with the model" (paragraphs: Paragraphs, cues: List<Cue>, margin: Margin)
+    with scenarios {
   var script = "", sheet = "", accepted = List<(Match, Text)>(), rejected = List<Text>(), moved = 0
   for index, paragraph in paragraphs {
     script.add("[{index + 1}]" + paragraph.map(sentence_text).join("") + "\n\n")
@@ -201,7 +209,7 @@ test "the report agrees with the model" (paragraphs: Paragraphs, cues: List<Cue>
     line = sheet.count("\n") + 1
     quotation = styled(quoted_words(paragraphs, cue.source))
     text = cue_text(cue, quotation)
-    sheet.add(text.replace("\n", "\n ") + "\n")
+    sheet.add(margin.text + text.replace("\n", "\n{margin.text} ") + "\n")
     match fate(paragraphs, cue) {
       :accepted(place) => {
         is_moved = place.number != cue.number

@@ -36,6 +36,8 @@ fn fields(text: Str) -> List<Text> {
   found
 }
 
+fn margin(line: Str) -> Str { unicode.split_prefix_where(line, c => c.is_space()).0 }
+
 fn is_indented(line: Str) -> Bool { line.chars.first() is some(c) and c.is_space() }
 
 // An indented line continues a cue. The only bar that it may hold is the cue's second, so that a
@@ -79,6 +81,13 @@ pub fn entries(file: [u8]) -> List<Entry> {
   claim every entry in result {
     every offset in 1..entry.lines.size {
       is_indented(entry.lines[offset]) and fields(entry.lines[offset]).size < 3
+    }
+  }
+
+  // Nor is one that starts no further right than the cue above it.
+  claim every entry in result {
+    every offset in 1..entry.lines.size {
+      margin(entry.lines[offset]).size > margin(entry.lines[0]).size
     }
   }
 
