@@ -22,7 +22,7 @@
 - A hyphen inside a word may or may not divide it, since wrapping could have put it there. So "well-known" matches both "well known" and "wellknown".
 - The same goes for a hyphen with quotation marks beside it, and for a quotation mark inside a word. So un“real” matches both "un real" and "unreal".
 - An apostrophe divides words, and a single quotation mark between two letters counts as one. So "Niamh" is found in "Niamh's", and "we'll" doesn't match "well".
-- An indented line that holds two bars, or one bar that isn't its cue's second, starts a new cue.
+- An indented line that holds two bars, or one bar that isn't its cue's second, starts a new cue. So does one that doesn't begin with the same spaces or tabs as the cue above, and then more.
 - A cue that isn't UTF-8, or has an empty quotation or correction, is rejected alone. A fault in the script stops the run with no list, because text that was skipped could hold a second match.
 - A retake lists its cues in the order of their quotations. Duplicate and conflicting cues are all kept, for the editor to settle.
 - Rejections follow the retakes, in the sheet's order.

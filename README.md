@@ -39,7 +39,7 @@ Wrapping may put a number such as `[7]` at the start of a line inside a paragrap
     2 | Nobody
         slept | too fast
 
-Each cue has those three fields. Indent a line to continue a cue, and write `\|` for a bar in the text. Blank lines are skipped, and so are comments, which start with `#` and a space.
+Each cue has those three fields. To continue a cue, indent the next line further than the cue's first, and write `\|` for a bar in the text. Blank lines are skipped, and so are comments, which start with `#` and a space.
 
 A quotation matches whole words within one paragraph. Line wrapping, quotation marks, dashes and capitals make no difference, but accents and other punctuation do. Cues in the same sentence share one retake, and a quotation that runs across sentences joins them into one.
 

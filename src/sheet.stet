@@ -38,13 +38,17 @@ fn fields(text: Str) -> List<Text> {
 
 fn margin(line: Str) -> Str { unicode.split_prefix_where(line, c => c.is_space()).0 }
 
-fn is_indented(line: Str) -> Bool { line.chars.first() is some(c) and c.is_space() }
+// It takes the same margin and then more, since a tab's width is anyone's guess.
+fn is_indented_past(line: Str, first: Str) -> Bool {
+  margin(line).starts_with(margin(first)) and margin(line).size > margin(first).size
+}
 
-// An indented line continues a cue. The only bar that it may hold is the cue's second, so that a
-// cue that was indented by accident isn't swallowed by the one above.
+// A line continues a cue if it's indented further. The only bar that it may hold is the cue's
+// second, so that a cue that was indented by accident isn't swallowed by the one above.
 fn Entry.is_continued_by(self, line: Str) -> Bool {
   field_count = fields(line).size
-  is_indented(line) and (field_count == 1 or (field_count == 2 and fields(@text()).size == 2))
+  is_indented_past(line, @lines[0])
+    and (field_count == 1 or (field_count == 2 and fields(@text()).size == 2))
 }
 
 // Whether the entry has the file's line at this index, which counts from 0.
@@ -77,17 +81,11 @@ pub fn entries(file: [u8]) -> List<Entry> {
     }
   }
 
-  // A line that could be a whole cue, or isn't indented, is never swallowed by the one above.
+  // A cue never swallows a line that could be a whole cue, or that starts no further right.
   claim every entry in result {
     every offset in 1..entry.lines.size {
-      is_indented(entry.lines[offset]) and fields(entry.lines[offset]).size < 3
-    }
-  }
-
-  // Nor is one that starts no further right than the cue above it.
-  claim every entry in result {
-    every offset in 1..entry.lines.size {
-      margin(entry.lines[offset]).size > margin(entry.lines[0]).size
+      fields(entry.lines[offset]).size < 3
+        and margin(entry.lines[offset]).size > margin(entry.lines[0]).size
     }
   }
 

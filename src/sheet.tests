@@ -30,6 +30,11 @@ test "a malformed cue isn't swallowed when the sheet is indented, or its numbers
   expect starting_lines("  9 | at dusk\n  10 | Nobody slept") == [1, 2]
 }
 
+test "an indented cue is continued by its own margin and then more" {
+  expect starting_lines("  1 | a | b\n  " + each(" c", "\tc")) == [1]
+  expect starting_lines("\t1 | a | b\n    c") == [1, 2]
+}
+
 test "each fault is named" {
   expect cues(each("oops", "1 | a")) fails :too_few_fields
   expect cues("1 | a | b | c") fails :too_many_fields
