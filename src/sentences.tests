@@ -46,6 +46,19 @@ test "an ellipsis ends a sentence only before a word that clearly starts one" {
   )
 }
 
+test "a word that's broken, or has its accents typed apart, doesn't end a sentence early" {
+  sentence = each(
+    "They sailed to St. He-\nlena in May.",
+    "They sailed to St. He\u{ad}lena in May.",
+    "“Stop!” Her-\nbert cried.",
+    "Ask Mes-\nsrs. Hale and Dunn.",
+    "“Stop!” He\u{301}le\u{300}ne cried.",
+    "We read E\u{301}. Zola twice.",
+  )
+
+  expect split(sentence) == [sentence]
+}
+
 test "Chinese and Japanese need no space" {
   expect splits_at_bars(each("下雨了。|“走吧。”|他走了。", "「行こう！」と言った。|雨だ。"))
 }
