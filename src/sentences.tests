@@ -1,3 +1,5 @@
+import ./wording { Wording }
+
 // The example has a bar at each boundary. It's tried on one line, and wrapped at every space.
 fn splits_at_bars(example: Str) -> Bool {
   [example.replace("\n", " "), example.replace(" ", "\n")].all(marked => {
@@ -66,4 +68,49 @@ test "Chinese and Japanese need no space" {
 test "no text is lost or repeated" (pieces: List<Text>) {
   paragraph = pieces.join(each(". ", "!” A", "。"))
   expect split(paragraph).join("") == paragraph
+}
+
+// Where each sentence ends, counted so that spaces, hyphens and quotation marks make no difference.
+fn ends(paragraph: Str) -> Set<Int> {
+  var found = Set<Int>(), read_so_far = ""
+  for sentence in split(paragraph) {
+    read_so_far.add(sentence)
+    found.add(Wording.of(read_so_far).bytes.size)
+  }
+
+  found
+}
+
+// Ways to set a word, which may be broken at one place.
+table Setting | at_break: Str | has_loose_accents: Bool {
+  whole       | ""            | false
+  decomposed  | ""            | true
+  hyphen      | "-\n  "       | false
+  typeset     | "\u{2010}\n"  | true
+  soft        | "\u{ad}"      | false
+  soft_wrap   | "\u{ad}\n"    | false
+  zero_width  | "\u{200b}\n"  | false
+  joiner      | "\u{2060}"    | false
+}
+
+fn Setting.apply(self, word: Str, at: Int) -> Text {
+  letters = word.char_list().map(c => "{c}")
+  cut = min(at, letters.size - 1)
+  text = if cut == 0 {
+    word
+  } else {
+    letters[..cut].join("") + @at_break + letters[cut..].join("")
+  }
+
+  if @has_loose_accents { unicode.nfd(text) } else { text }
+}
+
+test "however the words around a stop are set, it ends no sentence that it otherwise wouldn't" {
+  before = each("Messrs", "ex-Gov", "approx", "É", "Stop")
+  stop = each(". ", "!” ")
+  after = each("Helena", "Thérèse", "Andrew", "There")
+  (setting, at) = (each(Setting.all), each(2..=4))
+  plain = ends("See {before}{stop}{after} go.")
+  expect plain.has_all(ends("See {setting.apply(before, at)}{stop}{after} go."))
+  expect plain.has_all(ends("See {before}{stop}{setting.apply(after, at)} go."))
 }
