@@ -34,6 +34,24 @@ fn is_stop(c: Char) -> Bool { c is '.' | '!' | '?' | '…' | '؟' | '।' or is_
 
 fn is_alphanumeric(c: Char) -> Bool { unicode.is_letter(c) or unicode.is_digit(c) }
 
+fn is_spelling(c: Char) -> Bool { unicode.is_letter(c) or characters.kind(c) is :accent }
+
+// A word may go on after one of these.
+fn is_break(c: Char) -> Bool { characters.kind(c) is :hyphen | :soft_hyphen | :invisible }
+
+fn split_last_word(text: Str) -> (Str, Str) {
+  unicode.split_suffix_where(text, c => is_spelling(c) or c == '.')
+}
+
+// The ways to read the word before the stop. It's the last part of "ex-Gov", but all of "Mes-srs".
+fn Ending.last_words(self) -> List<Text> {
+  (start, word) = split_last_word(@before)
+  (line, _) = unicode.split_suffix_where(start, c => c.is_space())
+  (head, breaks) = unicode.split_suffix_where(line, is_break)
+  if breaks.is_empty() { return [unicode.nfc(word)] }
+  [unicode.nfc(word), unicode.nfc(split_last_word(head).1 + word)]
+}
+
 fn Ending.is_wide(self) -> Bool { @stops.chars.any(is_wide_stop) }
 
 // Whether it's an abbreviation, an initial, an ellipsis, or speech that "Anna said" might follow.
@@ -56,15 +74,15 @@ fn Ending.ends_sentence(self) -> Bool {
   if spaces.is_empty() and not @is_wide() { return false }
 
   (lead, rest) = unicode.split_prefix_where(next, c => not is_alphanumeric(c) and not is_stop(c))
-  (next_word, _) = unicode.split_prefix_where(rest, unicode.is_letter)
+  (next_word, _) = unicode.split_prefix_where(rest, c => is_spelling(c) or is_break(c))
   first_letter = next_word.chars.first() else return false  // as in "No. 5"
   if unicode.is_lower(first_letter) { return false }
 
-  (_, last_word) = unicode.split_suffix_where(@before, c => unicode.is_letter(c) or c == '.')
-  if @stops == "." and titles.has(last_word.lower_ascii()) { return false }
+  last_words = @last_words()
+  if @stops == "." and last_words.any(word => titles.has(word.lower_ascii())) { return false }
 
   is_new_speech = not @closers.is_empty() and lead.chars.any(characters.is_quotation_mark)
-  not @is_doubtful(last_word) or is_new_speech or opening_words.has(next_word)
+  not last_words.any(word => @is_doubtful(word)) or is_new_speech or opening_words.has(next_word)
 }
 
 // Skips the quotation marks and brackets that close along with the sentence.
