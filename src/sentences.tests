@@ -42,6 +42,17 @@ test "speech stays with the words that say who spoke" {
   )
 }
 
+test "a closing mark with a space before it stays with its sentence" {
+  expect splits_at_bars(
+    each(
+      "“Did he say ‘Go?’\u{202f}” Anna asked.| Ben nodded.",
+      "\"He said 'Go!' \" Ben cried.",
+      "“He said ‘Go.’ ”| Cal left.",
+      "« Halte ! », Anne cria.",
+    )
+  )
+}
+
 test "an ellipsis ends a sentence only before a word that clearly starts one" {
   expect splits_at_bars(
     each("Well... I suppose… Anna knows . . . Ben too.", "He trailed off…| She waited.")
