@@ -125,3 +125,22 @@ test "however the words around a stop are set, it ends no sentence that it other
   expect plain.has_all(ends("See {setting.apply(before, at)}{stop}{after} go."))
   expect plain.has_all(ends("See {before}{stop}{setting.apply(after, at)} go."))
 }
+
+table Nesting | outer: (Str, Str) | inner: (Str, Str) {
+  american    | ("“", "”")        | ("‘", "’")
+  british     | ("‘", "’")        | ("“", "”")
+  typed       | ("\"", "\"")      | ("'", "'")
+  typed_uk    | ("'", "'")        | ("\"", "\"")
+  french      | ("«", "»")        | ("‹", "›")
+}
+
+test "spaces between nested quotation marks don't change the sentences" {
+  nesting = each(Nesting.all)
+  (outer, inner) = (nesting.outer, nesting.inner)
+  speech = "{outer.0}~{inner.0}Go{each(".", "!", "…")}{inner.1}~{outer.1}"
+  paragraph =
+    "Ben sat. {speech}" + each("", " Anna said.", ", Anna said.", "—Anna.", " He ran.", " {speech}")
+  space = each(" ", "\u{202f}", "\n")
+  spaced = split(paragraph.replace("~", space)).map(sentence => sentence.replace(space, ""))
+  expect spaced == split(paragraph.replace("~", "")).map(sentence => sentence.replace(space, ""))
+}
