@@ -85,18 +85,35 @@ fn Ending.ends_sentence(self) -> Bool {
   not last_words.any(word => @is_doubtful(word)) or is_new_speech or opening_words.has(next_word)
 }
 
+fn has_closing_shape(c: Char) -> Bool {
+  unicode.category(c) is :close_punctuation | :final_punctuation
+}
+
+fn split_marks(text: Str, is_wide: Bool) -> (Str, Str) {
+  // With no space after the stop, only its shape says whether a mark opens or closes.
+  unicode.split_prefix_where(text, c => {
+    has_closing_shape(c) or (not is_wide and (characters.is_quotation_mark(c) or c is '*' | '_'))
+  })
+}
+
+// Whether marks that follow a space close too, as in `Halte ! »` and `'Go!' " Ben cried`. A
+// straight mark does if it's the outer one of two.
+fn close_after_space(earlier: Str, marks: Str, after: Str) -> Bool {
+  if after.chars.first() is some(c) and is_alphanumeric(c) { return false }
+  if earlier.ends_with("'") and marks.starts_with("\"") { return true }
+  if earlier.ends_with("\"") and marks.starts_with("'") { return true }
+  marks.chars.first() is some(mark) and has_closing_shape(mark)
+}
+
 // Skips the quotation marks and brackets that close along with the sentence.
 fn skip_closers(text: Str, is_wide: Bool) -> Str {
-  // With no space after the stop, only its shape says whether a mark opens or closes.
-  (_, rest) = unicode.split_prefix_where(text, c => {
-    unicode.category(c) is :close_punctuation | :final_punctuation
-      or (not is_wide and (characters.is_quotation_mark(c) or c is '*' | '_'))
-  })
-
-  // French has a space on both sides of a closing guillemet.
-  (_, next) = unicode.split_prefix_where(rest, c => c.is_space())
-  after = next.strip_prefix("»") else return rest
-  if after.chars.first() is some(c) and not c.is_space() { rest } else { after }
+  var rest = split_marks(text, is_wide).1
+  loop {
+    (_, next) = unicode.split_prefix_where(rest, c => c.is_space())
+    (marks, after) = split_marks(next, is_wide)
+    if not close_after_space(text[..text.size - rest.size], marks, after) { return rest }
+    rest = after
+  }
 }
 
 fn first_sentence_size(text: Str) -> Size {

@@ -53,6 +53,19 @@ test "a closing mark with a space before it stays with its sentence" {
   )
 }
 
+test "an opening mark after a space starts the next one" {
+  expect splits_at_bars(
+    each(
+      "“Go.”| ’Tis late.",
+      "\"Go!\"| 'Why?'",
+      "\"Go!\"| \"—And you?\"",
+      "\"Go!\" '—And you?'",  // This one could as well close an outer quotation.
+      "“Go!”| “ ‘Why?’ ”",
+      "Er ging.| »›Nie‹.«",
+    )
+  )
+}
+
 test "an ellipsis ends a sentence only before a word that clearly starts one" {
   expect splits_at_bars(
     each("Well... I suppose… Anna knows . . . Ben too.", "He trailed off…| She waited.")
