@@ -24,6 +24,8 @@ test "abbreviations, initials and numbers don't" {
       "J. A. Smith joined the U.S. Navy at 9 a.m. on Monday.",
       "It cost 3.50 at No. 5, says example.Com.",
       "John F. \"Jack\" Kennedy spoke.",
+      "Lieut. Hale met Brig. Gen. Ross and Msgr. Dunn at Sault Ste. Marie.",
+      "Sra. Ortiz wrote to Wm. Blake on Tues. Sept. 5.",
       "They lived on Baker St.| The house is gone.",
     )
   )
