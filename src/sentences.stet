@@ -7,14 +7,16 @@ import ./characters
 const titles = Set.of(
   word_list(
     "mr mrs ms mx messrs mme mlle dr prof rev revd fr hon capt cpt cmdr col gen lt maj sgt cpl pvt"
-  ) + word_list("adm det insp supt gov sen rep pres mt v vs cf e.g i.e")
+  )
+    + word_list("adm det insp supt gov sen rep pres mt v vs cf e.g i.e")
+    + word_list("lieut cdr ens pfc spc asst atty amb msgr mgr mmes sra srta ste wm thos")
 )
 
 // These can come either in the middle of a sentence or at its end.
 const abbreviations = Set.of(
   word_list(
     "st ave rd blvd ft jr sr esq bros co corp inc ltd dept etc al approx vol ch chap fig pp"
-  )
+  ) + word_list("brig chas tues thurs fri feb apr aug sept oct nov dec univ assn hwy")
 )
 
 // With a capital, these are very unlikely to be a name, so they settle a doubtful boundary.
