@@ -40,6 +40,12 @@ test "a number that could be a paragraph's or part of the text is refused, not g
   ) fails Error { line: 5, problem: :doubtful_number(7) }
 }
 
+test "a byte order mark or a page break doesn't hide a paragraph's number" {
+  unseen = each("\u{feff}", "\u{c}")
+  expect parse("[1] One.\n{unseen}[2] Two.") fails Error { line: 2, problem: :doubtful_number(2) }
+  expect outline("[1] One.\n\n{unseen}[2] Two.") == ["1: One.", "2: Two."]
+}
+
 test "a faulty script is refused, with the line" {
   expect parse("[1] One.\n\nTwo.") fails Error { line: 3, problem: :unnumbered }
   expect parse("[1a] One.") fails Error { line: 1, problem: :unnumbered }
