@@ -66,6 +66,16 @@ table Margin | text: Str {
   tab        | "\t"
 }
 
+// What joining or converting files may leave at the start of any line, in either file.
+table Unseen | text: Str {
+  nothing    | ""
+  order_mark | "\u{feff}"
+  page_break | "\u{c}"
+  pasted     | "\u{200f}\u{200b}"
+}
+
+fn Unseen.on_each_line(self, file: Str) -> Text { @text + file.replace("\n", "\n{@text}") }
+
 data Cue { lead: Lead, number: Number, source: Source, flaw: Flaw? }
 data Match { number: Int, first: Int, last: Int, start: Int }
 
@@ -197,8 +207,12 @@ fn counted(count: Int, noun: Str) -> Text {
   "{count} {noun}" + if count == 1 { "" } else { "s" }
 }
 
-test "the report agrees with the model" (paragraphs: Paragraphs, cues: List<Cue>, margin: Margin)
-    with scenarios {
+test "the report agrees with the model" (
+  paragraphs: Paragraphs,
+  cues: List<Cue>,
+  margin: Margin,
+  unseen: Unseen,
+) with scenarios {
   var script = "", sheet = "", accepted = List<(Match, Text)>(), rejected = List<Text>(), moved = 0
   for index, paragraph in paragraphs {
     script.add("[{index + 1}]" + paragraph.map(sentence_text).join("") + "\n\n")
@@ -228,8 +242,9 @@ test "the report agrees with the model" (paragraphs: Paragraphs, cues: List<Cue>
   listed = retakes(paragraphs, accepted)
   summary = "{counted(cues.size, "cue")}: {accepted.size} accepted ({moved} moved) in "
     + "{counted(listed.size, "retake")}, {rejected.size} rejected\n"
-  sheet_bytes = sheet.bytes.replace("~", [0xff])
-  files = [("sheet", sheet_bytes[..]), ("script", script.bytes)]
+  sheet_bytes = unseen.on_each_line(sheet).bytes.replace("~", [0xff])
+  script_text = unseen.on_each_line(script)
+  files = [("sheet", sheet_bytes[..]), ("script", script_text.bytes)]
   scenarios.run(main.main, autostart: false, files: files, () => {
     result = run_command("sheet script")
     expect result.stdout == (listed + rejected).join("") + summary
