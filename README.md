@@ -51,7 +51,7 @@ These are proved for every run that prints its report:
 - **A cue is rejected only for a reason that's true of it,** and a well-formed one that the rules can place is accepted.
 - **Each cue in the list is in the right place.** One whose quotation is in the paragraph it names is never moved. A stale one is moved exactly when one passage in the whole script matches. If several do, it's rejected, and its candidates are all of them.
 - **The search finds every match** for a quotation, and nothing else.
-- **No text in the script is skipped,** apart from comments, and a paragraph runs to a blank line, however it's wrapped.
+- **No text in the script is skipped,** apart from comments and unseen characters that start a line, and a paragraph runs to a blank line, however it's wrapped.
 - **A retake has the sentences that its cues quote from,** and no others. Retakes are in reading order, and no sentence is in two.
 - **The report shows** each retake's sentences, each correction, and each rejection's reason and candidates.
 
@@ -61,7 +61,7 @@ The proofs stop at these steps, which are only tested:
 
 - Folding capitals and accents, which comes before the proof about wrapping, and telling which characters are letters, spaces or quotation marks, beyond the common spaces and marks.
 - Finding where sentences end, and that a paragraph read sentence by sentence has the same wording, and the same sentence ends, as its text.
-- Reading CR line endings, a byte order mark, `\|` and paragraph numbers, taking the number off a paragraph, and joining a wrapped cue's lines.
+- Reading CR line endings, `\|` and paragraph numbers, taking the number off a paragraph, and joining a wrapped cue's lines.
 - Which scripts are refused, including those with a doubtful number in brackets.
 - The report's wording, numbering, order and summary, undoing the wrapping for display, and that nothing is printed twice.
 

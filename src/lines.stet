@@ -1,12 +1,35 @@
 // What the script's format and the sheet's have in common.
+import unicode
 
-// Splits a file at LF, CR LF or CR, without its byte order mark. The lines stay as bytes, so that
-// one that isn't UTF-8 doesn't spoil the rest.
+// A page break, a byte order mark or the like.
+fn is_unseen(c: Char) -> Bool { c == '\u{c}' or unicode.is_default_ignorable(c) }
+
+// Joining or converting files leaves these at the start of a line, where they'd hide its number.
+fn without_unseen_start(line: [u8]) -> List<u8> {
+  // Nothing that can be seen is dropped.
+  claim result.size <= line.size and result == line[line.size - result.size..]
+  claim every dropped in 0..line.size - result.size {
+    any at in 0..=dropped {
+      line.decode_char(at) is some((c, size)) and is_unseen(c) and dropped < at + size
+    }
+  }
+
+  var start = 0
+  while line.decode_char(start) is some((c, size)) and is_unseen(c) { start += size }
+
+  line[start..].list()
+}
+
+// Splits a file at LF, CR LF or CR. The lines stay as bytes, so that one that isn't UTF-8 doesn't
+// spoil the rest.
 pub fn split(file: [u8]) -> List<List<u8>> {
-  claim if not file.has('\r') and not file.starts_with("\u{feff}") { result == file.parts('\n') }
+  claim if not file.has('\r') {
+    result == file.parts('\n').map(line => without_unseen_start(line))
+  }
 
-  content = file.strip_prefix("\u{feff}") else file
-  content.replace("\r\n", "\n").replace("\r", "\n").split('\n').map(line => line.list())
+  lines = file.replace("\r\n", "\n").replace("\r", "\n").split('\n').map(line => line.list())
+  prove if not file.has('\r') { lines == file.parts('\n') }
+  lines.map(line => without_unseen_start(line))
 }
 
 pub fn is_blank(line: Str) -> Bool {
