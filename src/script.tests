@@ -48,6 +48,7 @@ test "a byte order mark or a page break doesn't hide a paragraph's number" {
 
 test "a faulty script is refused, with the line" {
   expect parse("[1] One.\n\nTwo.") fails Error { line: 3, problem: :unnumbered }
+  expect parse("# Title\u{2029}[1] One.") fails Error { line: 1, problem: :unnumbered }
   expect parse("[1a] One.") fails Error { line: 1, problem: :unnumbered }
   expect parse("[2] One.\n\n[2] Two.") fails Error { line: 3, problem: :out_of_order(2, 2) }
   expect parse("[2] One.\n\n[1] Two.") fails Error { line: 3, problem: :out_of_order(1, 2) }

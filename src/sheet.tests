@@ -35,6 +35,10 @@ test "an indented cue is continued by its own margin and then more" {
   expect starting_lines("\t1 | a | b\n    c") == [1, 2]
 }
 
+test "a comment doesn't hide a cue that follows a line separator" {
+  expect starting_lines("# Chapter 1\u{2028}1 | at dusk | not dust") == [1]
+}
+
 test "each fault is named" {
   expect cues(each("oops", "1 | a")) fails :too_few_fields
   expect cues("1 | a | b | c") fails :too_many_fields
