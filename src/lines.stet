@@ -41,10 +41,15 @@ pub fn is_blank(line: Str) -> Bool {
 // The space is required, so that a cue for paragraph "#12" isn't skipped without a word.
 pub fn is_comment(line: Str) -> Bool { line == "#" or line.starts_with("# ") }
 
-// A blank line or a comment.
+// Some editors start a new line at these, and others don't.
+fn may_break_line(c: Char) -> Bool { c is '\u{b}' | '\u{c}' | '\u{85}' | '\u{2028}' | '\u{2029}' }
+
+// A blank line, or a comment that's one line in any editor.
 pub spec fn is_skipped(line: [u8]) -> Bool {
   text = line.utf8_lossy()
-  (every c in text.chars { c.is_space() }) or text == "#" or text.starts_with("# ")
+  (every c in text.chars { c.is_space() })
+    or text == "#"
+    or (text.starts_with("# ") and every c in unicode.trim(text).chars { not may_break_line(c) })
 }
 
 pub fn parse_number(digits: Str) -> Int? { Int.of(try digits.to_u64()) }
