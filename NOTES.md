@@ -24,6 +24,7 @@
 - An apostrophe divides words, and a single quotation mark between two letters counts as one. So "Niamh" is found in "Niamh's", and "we'll" doesn't match "well".
 - An indented line that holds two bars, or one bar that isn't its cue's second, starts a new cue. So does one that doesn't begin with the same spaces or tabs as the cue above, and then more.
 - Byte order marks, page breaks and other unseen characters at the start of a line are ignored, in both files.
+- Lines end at LF, CR LF or CR. Other line separators, such as U+2028, count as spaces, and a line with text after one is never a comment.
 - A cue that isn't UTF-8, or has an empty quotation or correction, is rejected alone. A fault in the script stops the run with no list, because text that was skipped could hold a second match.
 - A retake lists its cues in the order of their quotations. Duplicate and conflicting cues are all kept, for the editor to settle.
 - Rejections follow the retakes, in the sheet's order.

@@ -38,11 +38,15 @@ pub fn is_blank(line: Str) -> Bool {
   line.chars.all(c => c.is_space())
 }
 
-// The space is required, so that a cue for paragraph "#12" isn't skipped without a word.
-pub fn is_comment(line: Str) -> Bool { line == "#" or line.starts_with("# ") }
-
 // Some editors start a new line at these, and others don't.
 fn may_break_line(c: Char) -> Bool { c is '\u{b}' | '\u{c}' | '\u{85}' | '\u{2028}' | '\u{2029}' }
+
+// The space is required, so that a cue for paragraph "#12" isn't skipped without a word. Nor is
+// one that its writer saw on a line of its own.
+pub fn is_comment(line: Str) -> Bool {
+  line == "#"
+    or (line.starts_with("# ") and unicode.trim(line).chars.all(c => not may_break_line(c)))
+}
 
 // A blank line, or a comment that's one line in any editor.
 pub spec fn is_skipped(line: [u8]) -> Bool {
