@@ -13,6 +13,12 @@ test "line wrapping doesn't hide a match" {
   expect are_alike("コーヒー", "コー\nヒー")
 }
 
+test "nor does wrapping among the wide digits and letters, or the narrow kana, of Japanese" {
+  expect are_alike("２０２４年", "２０\n２４年")
+  expect are_alike("ＮＨＫの", "Ｎ\nＨＫの")
+  expect are_alike("ﾃﾞｰﾀ", "ﾃﾞ\nｰﾀ")
+}
+
 test "quotation marks don't hide a match" {
   expect are_alike(
     "\"Don't,\" she said",
