@@ -1,3 +1,5 @@
+import ./display
+
 fn count(text: Str, quotation: Str) -> Int { Wording.of(text).find_all(Wording.of(quotation)).size }
 
 // Each of the two is found in the other.
@@ -154,5 +156,14 @@ test "folding leaves each space, quotation mark, hyphen and dash as one of its k
     if kind is :letter | :accent | :symbol | :invisible { continue }
 
     expect folded("E{c}E").char_list() is ['e', between, 'e'] and characters.kind(between) == kind
+  }
+}
+
+test "a line break that the report closes up doesn't hide a match either" {
+  for code in 0..0x20000 {
+    c = Char.of(u32(code)) else continue
+    if characters.kind(c) is :letter and display.one_line("{c}\n{c}") == "{c}{c}" {
+      expect are_alike("{c}\n{c}", "{c}{c}")
+    }
   }
 }
