@@ -18,7 +18,7 @@
 - A cue that names a paragraph which the script doesn't have is stale, like any other.
 - Two matches in one sentence are two passages, so a stale cue that has them is rejected.
 - A number in brackets that starts a line inside a paragraph is doubtful, and stops the run, if a paragraph could have that number there. It's still text if a lowercase letter or one of `, ; : .` follows it, unless it's just one more than its paragraph's number.
-- A line break counts as a space, except after a hyphen, a soft hyphen or a zero-width space, and in scripts such as Chinese that wrap anywhere.
+- A line break counts as a space, except after a hyphen, a soft hyphen or a zero-width space, and in scripts such as Chinese that wrap anywhere. There each character counts as a word, and so does each wide digit or letter.
 - A hyphen inside a word may or may not divide it, since wrapping could have put it there. So "well-known" matches both "well known" and "wellknown".
 - The same goes for a hyphen with quotation marks beside it, and for a quotation mark inside a word. So un“real” matches both "un real" and "unreal".
 - An apostrophe divides words, and a single quotation mark between two letters counts as one. So "Niamh" is found in "Niamh's", and "we'll" doesn't match "well".

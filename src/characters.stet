@@ -50,8 +50,9 @@ pub table is_quotation_mark(c: Char) -> Bool {
 
 // Whether `c` is from a script whose lines may wrap where there's no space.
 pub fn wraps_anywhere(c: Char) -> Bool {
-  // Unicode gives the Japanese long vowel mark no script of its own.
-  c == 'ー'
+  // Wide digits and letters do too, and so do kana's marks, which have no script of their own.
+  unicode.char_width(c) == 2
+    or c is '\u{ff70}' | '\u{ff9e}' | '\u{ff9f}'
     or unicode.script(c) is :han | :hiragana | :katakana | :hangul | :thai | :lao | :khmer
       | :myanmar | :tibetan
 }

@@ -162,7 +162,10 @@ test "folding leaves each space, quotation mark, hyphen and dash as one of its k
 test "a line break that the report closes up doesn't hide a match either" {
   for code in 0..0x20000 {
     c = Char.of(u32(code)) else continue
-    if characters.kind(c) is :letter and display.one_line("{c}\n{c}") == "{c}{c}" {
+    is_written = unicode.is_letter(c) or unicode.is_digit(c)
+    if is_written
+        and not unicode.is_default_ignorable(c)
+        and display.one_line("{c}\n{c}") == "{c}{c}" {
       expect are_alike("{c}\n{c}", "{c}{c}")
     }
   }
