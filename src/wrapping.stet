@@ -130,6 +130,25 @@ pub proof fn wrapped_and_quoted_words_are_the_same() {
   ])
 }
 
+// The other way round, no match starts or ends between two letters, as "cat" would in "scatter".
+pub proof fn words_match_whole(
+  text: Str,
+  quotation: Wording,
+  before: [Char],
+  last: Char,
+  after: [Char],
+) {
+  require folded(text).char_list() == before + [last] + after, not after.is_empty()
+  require characters.kind(last) is :letter, characters.kind(after[0]) is :letter
+
+  spec between = bytes_of(before + [last]).size
+  claim not Wording.of(text).matches_at(quotation, between)
+  claim not Wording.of(text).matches_at(quotation, between - quotation.bytes.size)
+
+  reads_in_parts(:boundary, before + [last], after)
+  first_joint(:word, after)
+}
+
 // The rest of this file is steps toward `filler_never_hides_a_match`.
 
 proof fn reads_in_parts(start: Behind, a: [Char], b: [Char]) {
