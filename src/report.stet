@@ -39,6 +39,8 @@ fn explain(script: Script, reason: Reason) -> Text {
 }
 
 fn location(script: Script, span: Span) -> Text {
+  claim result.starts_with("Paragraph {script.paragraphs[span.paragraph].number}, ")
+
   paragraph = "Paragraph {script.paragraphs[span.paragraph].number}"
   if span.first == span.last { return "{paragraph}, sentence {span.first + 1}" }
   "{paragraph}, sentences {span.first + 1}-{span.last + 1}"
@@ -76,6 +78,7 @@ fn edit_text(each: Edit) -> Text {
 }
 
 fn retake_text(script: Script, number: Int, retake: Retake) -> Text {
+  claim result.contains("Retake {number}: {location(script, retake.span)}\n")
   claim result.contains("  Read: {one_line(script.text_of(retake.span))}\n")
   claim every each in retake.edits { result.contains(edit_text(each)) }
   claim every each in retake.edits { lists_line(result, each.cue.line) }
