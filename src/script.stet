@@ -15,8 +15,16 @@ pub type Paragraph {
   pub readonly wording: Wording,
   pub readonly sentences: List<Sentence>,
 }
+  // What's searched is the wording of each sentence in turn, and nothing else.
+  claim @wording.bytes == @sentences.flat_map(sentence => wording.bytes_for(sentence.text))
+  claim @wording.joints == @sentences.flat_map(sentence => wording.joints_for(sentence.text))
   // All of the wording is in some sentence.
   claim @wording.bytes.size == (@sentences.last()?.end else 0)
+  // Each sentence ends where its own wording does.
+  claim every index, sentence in @sentences {
+    start = if index == 0 { 0 } else { @sentences[index - 1].end }
+    sentence.end == start + wording.bytes_for(sentence.text).size
+  }
   // No part of it is in two.
   claim every later in 0..@sentences.size {
     every earlier in 0..later { @sentences[earlier].end <= @sentences[later].end }
@@ -46,13 +54,13 @@ pub fn Paragraph.new(number: Int, text: Str) -> Paragraph {
   claim result.number == number
   claim result.sentences.flat_map(sentence => sentence.text.bytes) == text.bytes
 
-  var wording = Wording.empty(), found = List<Sentence>()
+  var whole = Wording.empty(), found = List<Sentence>()
   for sentence in sentences.split(text) {
-    wording.add(sentence)
-    found.push(Sentence { text: sentence, end: wording.bytes.size })
+    whole.add(sentence)
+    found.push(Sentence { text: sentence, end: whole.bytes.size })
   }
 
-  Paragraph { number, wording, sentences: found }
+  Paragraph { number, wording: whole, sentences: found }
 }
 
 pub spec fn Paragraph.is_in_sentence(self, at: Int, index: Int) -> Bool {

@@ -82,11 +82,15 @@ fn folded(text: Str) -> Text {
   unicode.nfc(unicode.fold_full(unicode.nfd(text))).replace("…", "...")
 }
 
+// The bytes and the joints of a text's wording.
+pub spec fn bytes_for(text: Str) -> [u8] { bytes_of(folded(text).char_list()) }
+pub spec fn joints_for(text: Str) -> [Joint] { joints_of(:boundary, folded(text).char_list()) }
+
 pub fn Wording.empty() -> Wording { Wording {} }
 
 pub fn Wording.of(text: Str) -> Wording {
-  claim result.bytes == bytes_of(folded(text).char_list())
-  claim result.joints == joints_of(:boundary, folded(text).char_list())
+  claim result.bytes == bytes_for(text)
+  claim result.joints == joints_for(text)
 
   var wording = Wording.empty()
   wording.add(text)
@@ -95,8 +99,8 @@ pub fn Wording.of(text: Str) -> Wording {
 
 // Appends a text, which starts a new word.
 pub fn Wording.add(edit self, text: Str) {
-  claim @bytes == old @bytes + bytes_of(folded(text).char_list())
-  claim @joints == old @joints + joints_of(:boundary, folded(text).char_list())
+  claim @bytes == old @bytes + bytes_for(text)
+  claim @joints == old @joints + joints_for(text)
 
   var behind = Behind.boundary
   spelling = folded(text)
