@@ -4,7 +4,11 @@
 - **May paragraphs follow each other with no blank line?** Not any longer. `[1] It rained.` with `[2] We ran.` directly below could as well be one paragraph, wrapped before a note's number, and a wrong guess breaks rule 4 silently. So a script that's written that way is refused until it's given blank lines.
 - **What if a quotation appears more than once in the paragraph that its cue names?** The cue isn't stale, and SPEC.md doesn't cover it. If every appearance needs the same retake, the cue is accepted. Otherwise it's rejected with its candidates, since taking the first could retake the wrong sentence.
 - **Do capitals and dashes count?** SPEC.md only says that wrapping and quotation marks don't. These are ignored too, because a match that's missed in the right paragraph can send a cue to the wrong one.
-- **Is an apostrophe a quotation mark?** Its shape makes no difference, but between two letters it's taken as spelling, so "dont" doesn't match "don't". Otherwise a stale "well" could be moved to "we'll". The cost is that a single quotation mark inside a word can't be left out.
+- **Is an apostrophe a quotation mark?** Its shape makes no difference, but between two letters it's taken as spelling, so "dont" doesn't match "don't". Otherwise a stale "well" could be moved to "we'll". The cost is that a single quotation mark inside a word can't be left out: a cue for "unreal" misses un‘real’, and is moved if one other passage has "unreal". That falls short of rule 4.
+- **May a match stop at an apostrophe, or inside a number?** It does today, so that "Niamh" is found in "Niamh's". But then a stale "She won" is moved to "She won't", and "500 men" to "1,500 men". A move could be made to need whole words, at the cost of more rejections.
+- **Is a sentence inside speech a full sentence?** It is today, so the retake for `He asked, “Why? Why me?” and left.` may be just `He asked, “Why?`. Keeping each speech whole would make some retakes very long. An abbreviation that isn't on the lists also cuts a retake short.
+- **Should an indented line that starts with a number be a cue?** Under `10 | a | b`, the line ` 9 Nobody slept` is added to the correction, since a wrapped correction looks the same. So is text after a line separator such as U+2028. Rejecting them would also reject some cues that are only wrapped.
+- **May a line wrap inside a word with no hyphen?** Not today: "le" and "ft" on two lines don't match "left". Allowing it would let "a part" match "apart" wherever it wraps.
 
 ## Rules that must always hold
 1. No cue is lost. Each one, however malformed, is in the edit list or is rejected with its line number and a reason, and never both.
@@ -21,11 +25,10 @@
 - A line break counts as a space, except after a hyphen, a soft hyphen or a zero-width space, and in scripts such as Chinese that wrap anywhere. There each character counts as a word, and so does each wide digit or letter.
 - A hyphen inside a word may or may not divide it, since wrapping could have put it there. So "well-known" matches both "well known" and "wellknown".
 - The same goes for a hyphen with quotation marks beside it, and for a quotation mark inside a word. So un“real” matches both "un real" and "unreal".
-- An apostrophe divides words, and a single quotation mark between two letters counts as one. So "Niamh" is found in "Niamh's", and "we'll" doesn't match "well".
 - An indented line that holds two bars, or one bar that isn't its cue's second, starts a new cue. So does one that doesn't begin with the same spaces or tabs as the cue above, and then more.
 - Byte order marks, page breaks and other unseen characters at the start of a line are ignored, in both files.
 - Lines end at LF, CR LF or CR. Other line separators, such as U+2028, count as spaces, and a line with text after one is never a comment.
 - A cue that isn't UTF-8, or has an empty quotation or correction, is rejected alone. A fault in the script stops the run with no list, because text that was skipped could hold a second match.
 - A retake lists its cues in the order of their quotations. Duplicate and conflicting cues are all kept, for the editor to settle.
 - Rejections follow the retakes, in the sheet's order.
-- Control characters in either file are printed as U+FFFD.
+- Control characters and direction marks in either file are printed as U+FFFD.

@@ -41,7 +41,7 @@ Wrapping may put a number such as `[7]` at the start of a line inside a paragrap
 
 Each cue has those three fields. To continue a cue, indent the next line further than the cue's first, and write `\|` for a bar in the text. Blank lines are skipped, and so are comments, which start with `#` and a space.
 
-A quotation matches whole words within one paragraph. Line wrapping, quotation marks, dashes and capitals make no difference, but accents and other punctuation do. Cues in the same sentence share one retake, and a quotation that runs across sentences joins them into one.
+A quotation matches whole words within one paragraph, though a hyphen, an apostrophe or other punctuation divides words. Line wrapping, quotation marks, dashes and capitals make no difference, but accents and other punctuation do. Cues in the same sentence share one retake, and a quotation that runs across sentences joins them into one.
 
 ## What's proved, and what's tested
 
@@ -50,21 +50,22 @@ These are proved for every run that prints its report:
 - **No cue is lost.** Each line of the sheet that isn't blank or a comment belongs to one cue, and each cue ends up in one retake or one rejection. The printed report names it by its line number.
 - **A cue is rejected only for a reason that's true of it,** and a well-formed one that the rules can place is accepted.
 - **Each cue in the list is in the right place.** One whose quotation is in the paragraph it names is never moved. A stale one is moved exactly when one passage in the whole script matches. If several do, it's rejected, and its candidates are all of them.
-- **The search finds every match** for a quotation, and nothing else.
+- **The search finds every match** for a quotation, in the text of every sentence. No match starts or ends between two letters.
 - **No text in the script is skipped,** apart from comments and unseen characters that start a line, and a paragraph runs to a blank line, however it's wrapped.
 - **A retake has the sentences that its cues quote from,** and no others. Retakes are in reading order, and no sentence is in two.
-- **The report shows** each retake's sentences, each correction, and each rejection's reason and candidates.
+- **The report shows** each retake's paragraph number and sentences, each correction, and each rejection's reason and candidates.
 
 **Line wrapping and quotation marks never hide a match** is proved in src/wrapping.stet. If a quotation has the same words and punctuation as part of a text, it matches, whatever spaces, line breaks, quotation marks, hyphens and dashes each has between them. Inside a word, either may have quotation marks, or a hyphen with a line break after it. An apostrophe between two letters is spelling, so "we'll" isn't "well".
 
 The proofs stop at these steps, which are only tested:
 
 - Folding capitals and accents, which comes before the proof about wrapping, and telling which characters are letters, spaces or quotation marks, beyond the common spaces and marks.
-- Finding where sentences end, and that a paragraph read sentence by sentence has the same wording, and the same sentence ends, as its text.
-- Reading CR line endings, `\|` and paragraph numbers, taking the number off a paragraph, and joining a wrapped cue's lines.
+- Finding where sentences end, and so that a retake is a full sentence. Also that a match is found just the same when it runs from one sentence into the next.
+- That a space or an apostrophe keeps words apart, so that "a part" doesn't match "apart".
+- Reading CR line endings, `\|` and paragraph numbers, taking the number off a paragraph, and joining a wrapped cue's lines. A line that's indented further and has no bars is always taken as more of the cue above, even if it was meant as a cue.
 - Which scripts are refused, including those with a doubtful number in brackets.
-- The report's wording, numbering, order and summary, undoing the wrapping for display, and that nothing is printed twice.
+- The report's wording, order, summary and numbering of retakes and sentences, undoing the wrapping for display, and that nothing is printed twice.
 
 The tests compare the whole report with a separate model, on generated scripts and sheets that include malformed cues. They also run 3,000 cues against a 3 MB script, which takes about a second. No rule is left to a check at run time.
 
-Sentence ends are a judgment, tuned for English. When in doubt it keeps two sentences together, but an abbreviation that it doesn't know, followed by a capital, ends a sentence early. The lists are at the top of src/sentences.stet.
+Sentence ends are a judgment, tuned for English. When in doubt it keeps two sentences together, but an abbreviation that it doesn't know, followed by a capital, ends a sentence early. So does a stop inside speech, as in `He asked, “Why? Why me?” and left.` The lists are at the top of src/sentences.stet.
