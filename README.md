@@ -50,7 +50,7 @@ These are proved for every run that prints its report:
 - **No cue is lost.** Each line of the sheet that isn't blank or a comment belongs to one cue, and each cue ends up in one retake or one rejection. The printed report names it by its line number.
 - **A cue is rejected only for a reason that's true of it,** and a well-formed one that the rules can place is accepted.
 - **Each cue in the list is in the right place.** One whose quotation is in the paragraph it names is never moved. A stale one is moved exactly when one passage in the whole script matches. If several do, it's rejected, and its candidates are all of them.
-- **The search finds every match** for a quotation, in the text of every sentence. No match starts or ends between two letters.
+- **The search finds every match** for a quotation, in the text of every sentence. No match starts or ends between two letters, except in scripts such as Chinese that wrap anywhere.
 - **No text in the script is skipped,** apart from comments and unseen characters that start a line, and a paragraph runs to a blank line, however it's wrapped.
 - **A retake has the sentences that its cues quote from,** and no others. Retakes are in reading order, and no sentence is in two.
 - **The report shows** each retake's paragraph number and sentences, each correction, and each rejection's reason and candidates.
