@@ -63,3 +63,95 @@ test "a reader that goes away ends the tool with 141" with scenarios {
     expect process.wait_for_exit(1m) == 141
   })
 }
+
+fn expect_run(cues: Str, script_text: Str, expected: CommandResult) {
+  files = [("sheet", cues.bytes), ("script", script_text.bytes)]
+  scenarios.run(main, autostart: false, files: files, () => {
+    expect run_command("sheet script") == expected
+  })
+}
+
+test "a stale cue isn't moved into a longer word or number" with scenarios {
+  script_text = """
+    [1] She lost the race.
+
+    [2] She won’t go home.
+
+    [3] They had 1,500 men. The camp lay 3.5 miles off.
+    """
+
+  cues = """
+    1 | She won | clipped
+    1 | 500 men | say "five hundred"
+    9 | lay 3 | noise
+    1 | 1,500 men | too fast
+    """
+
+  stdout = """
+    Retake 1: Paragraph 3, sentence 1
+      Read: They had 1,500 men.
+      Line 4 (moved from paragraph 1): 1,500 men
+        Fix: too fast
+
+    Rejected line 1: the quotation isn't in paragraph 1, and the only match is part of a longer word or number
+      Cue: 1 | She won | clipped
+      Paragraph 2, sentence 1: She won’t go home.
+
+    Rejected line 2: the quotation isn't in paragraph 1, and the only match is part of a longer word or number
+      Cue: 1 | 500 men | say "five hundred"
+      Paragraph 3, sentence 1: They had 1,500 men.
+
+    Rejected line 3: the script has no paragraph 9, and the only match is part of a longer word or number
+      Cue: 9 | lay 3 | noise
+      Paragraph 3, sentence 2: The camp lay 3.5 miles off.
+
+    4 cues: 1 accepted (1 moved) in 1 retake, 3 rejected
+
+    """
+
+  expect_run(cues, script_text, CommandResult { exit_code: 1, stdout })
+}
+
+test "a partial match counts in the cue's own paragraph, and as one of several" with scenarios {
+  script_text = """
+    [1] It was Niamh's boat.
+
+    [2] We can't stay.
+
+    [3] We can row. The dogs' bowls were dry.
+    """
+
+  cues = """
+    1 | Niamh | say "NEEV"
+    1 | we can | noise
+    1 | the dogs | popped
+    1 | we can't | too loud
+    """
+
+  stdout = """
+    Retake 1: Paragraph 1, sentence 1
+      Read: It was Niamh's boat.
+      Line 1: Niamh
+        Fix: say "NEEV"
+
+    Retake 2: Paragraph 2, sentence 1
+      Read: We can't stay.
+      Line 4 (moved from paragraph 1): we can't
+        Fix: too loud
+
+    Retake 3: Paragraph 3, sentence 2
+      Read: The dogs' bowls were dry.
+      Line 3 (moved from paragraph 1): the dogs
+        Fix: popped
+
+    Rejected line 2: the quotation isn't in paragraph 1, and 2 other passages match
+      Cue: 1 | we can | noise
+      Paragraph 2, sentence 1: We can't stay.
+      Paragraph 3, sentence 1: We can row.
+
+    4 cues: 3 accepted (2 moved) in 3 retakes, 1 rejected
+
+    """
+
+  expect_run(cues, script_text, CommandResult { exit_code: 1, stdout })
+}
