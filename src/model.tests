@@ -11,6 +11,21 @@ table Word | text: Str {
   note     | "[1]"
   the      | "the"
   stop     | "."
+  owner    | "cat’s"
+  s        | "s"
+  amount   | "2,500"
+  two      | "2"
+  comma    | ","
+  hundreds | "500"
+}
+
+// A match may start or end between these, and then it's partial.
+fn Word.parts(self) -> List<Word> {
+  match self {
+    :owner => [:cat, :s]
+    :amount => [:two, :comma, :hundreds]
+    else => [self]
+  }
 }
 
 // Ways to write a word, none of which may change what it matches.
@@ -22,7 +37,7 @@ table Style | before: Str | hyphen: Str | after: Str {
   curly     | "\n\t‘"     | "-"         | "’"
 }
 
-type Noun = Word where it is :cat | :scat | :compound | :note
+type Noun = Word where it is :cat | :scat | :compound | :note | :owner | :amount | :hundreds
 type Sentence = List<(Noun, Style)> where 1 <= it.size <= 3
 type Paragraph = List<Sentence> where it.size <= 3
 type Paragraphs = List<Paragraph> where it.size <= 4
@@ -77,7 +92,7 @@ table Unseen | text: Str {
 fn Unseen.on_each_line(self, file: Str) -> Text { @text + file.replace("\n", "\n{@text}") }
 
 data Cue { lead: Lead, number: Number, source: Source, flaw: Flaw? }
-data Match { number: Int, first: Int, last: Int, start: Int }
+data Match { number: Int, first: Int, last: Int, start: Int, is_partial: Bool }
 
 fn styled(words: [(Word, Style)]) -> Text {
   words
@@ -97,7 +112,9 @@ fn quoted_words(paragraphs: Paragraphs, source: Source) -> List<(Word, Style)> {
   match source {
     :made_up(words) => words
     :copied(start, styles) => {
-      words = paragraphs.flat_map(paragraph => paragraph.flat_map(sentence_words))
+      words = paragraphs
+        .flat_map(paragraph => paragraph.flat_map(sentence_words))
+        .flat_map(word => word.parts())
       if words.is_empty() { return [] }
       List.filled_by(styles.size, at => (words[(Int(start) + at) % words.size], styles[at]))
     }
@@ -111,19 +128,24 @@ fn sentence_text(sentence: Sentence) -> Text {
 }
 
 fn all_matches(paragraphs: Paragraphs, quotation: [(Word, Style)]) -> List<Match> {
-  wanted = quotation.map(((word, _)) => word)
+  wanted = quotation.flat_map(((word, _)) => word.parts())
   var found = List<Match>()
   for index, paragraph in paragraphs {
-    var words = List<Word>(), owners = List<Int>()
+    var words = List<Word>(), owners = List<Int>(), edges = Set.of([0])
     for at, sentence in paragraph {
-      words += sentence_words(sentence)
+      for word in sentence_words(sentence) {
+        words += word.parts()
+        edges.add(words.size)
+      }
+
       owners.grow_to(words.size, at + 1)
     }
 
     for start in 0..words.size {
       if not wanted.is_empty() and words[start..].starts_with(wanted) {
         last = owners[start + wanted.size - 1]
-        found.push(Match { number: index + 1, first: owners[start], last, start })
+        is_partial = not edges.has(start) or not edges.has(start + wanted.size)
+        found.push(Match { number: index + 1, first: owners[start], last, start, is_partial })
       }
     }
   }
@@ -180,7 +202,7 @@ fn fate(paragraphs: Paragraphs, cue: Cue) -> Fate {
   matches = all_matches(paragraphs, quotation)
   named = matches.filter(m => m.number == cue.number)
   if Set.of(named.map(m => (m.first, m.last))).size == 1 { return :accepted(named[0]) }
-  if matches.size == 1 { return :accepted(matches[0]) }
+  if matches.size == 1 and not matches[0].is_partial { return :accepted(matches[0]) }
   if not named.is_empty() {
     times = "{named.size} times in paragraph {cue.number}"
     return :rejected("the quotation appears {times}, so quote more of it", named)
@@ -190,6 +212,8 @@ fn fate(paragraphs: Paragraphs, cue: Cue) -> Fate {
   stale = if is_known { "the quotation isn't in" } else { "the script has no" }
   others = if matches.is_empty() {
     "no other passage matches"
+  } else if matches.size == 1 {
+    "the only match is part of a longer word or number"
   } else {
     "{matches.size} other passages match"
   }

@@ -40,3 +40,50 @@ test "a quotation that its own paragraph repeats is accepted only if the retake 
   expect placed(1, "a gull") == "in place [(0, 1)]"
   expect placed(2, "Row") == "repeated [(1, 1), (1, 2)]"
 }
+
+type Class = letter | digit | other
+
+table Side   | text: Str  | class: Class {
+  latin      | "n"        | :letter
+  accented   | "q\u{301}" | :letter
+  cyrillic   | "Д"        | :letter
+  digit      | "7"        | :digit
+  arabic     | "٣"        | :digit
+  wide_digit | "７"       | :digit
+  chinese    | "他"       | :other  // a word by itself
+  bracket    | ")"        | :other
+}
+
+// What may come between two sides, and the class of those that it makes one word or number of.
+table Link     | text: Str         | ties: Class? {
+  straight     | "'"               | :letter
+  curly        | "’"               | :letter
+  modifier     | "ʼ"               | :letter
+  with_unseen  | "\u{ad}’\u{2060}" | :letter
+  comma        | ","               | :digit
+  stop         | "."               | :digit
+  wide_comma   | "，"              | :digit
+  wide_stop    | "．"              | :digit
+  space        | " "               | none
+  closing_mark | "’ "              | none
+  opening_mark | "\n‘"             | none
+  double_mark  | "”"               | none
+  list_comma   | ", "              | none
+  quoted_comma | ",”"              | none
+  spaced_stop  | " ."              | none
+  ellipsis     | "…"               | none
+  colon        | ":"               | none
+  hyphen       | "-"               | none
+}
+
+test "a stale cue moves to its only match, unless that cuts a word or a number in two" {
+  (left, link, right) = (each(Side.all), each(Link.all), each(Side.all))
+  (a, mark, b) = (left.text, link.text, right.text)
+  parsed = script.parse("[1] It rained. We saw {a}{mark}{b} go by.")
+  is_one = link.ties == left.class and link.ties == right.class
+  for half in ["saw {a}", "saw {a}{mark}", "{mark}{b} go", "{b} go"] {
+    expect (place(parsed, 2, Wording.of(half)) is :moved(_)) == not is_one
+  }
+
+  expect place(parsed, 2, Wording.of("{a}{mark}{b}")) is :moved(_)
+}
