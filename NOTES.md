@@ -5,7 +5,6 @@
 - **What if a quotation appears more than once in the paragraph that its cue names?** The cue isn't stale, and SPEC.md doesn't cover it. If every appearance needs the same retake, the cue is accepted. Otherwise it's rejected with its candidates, since taking the first could retake the wrong sentence.
 - **Do capitals and dashes count?** SPEC.md only says that wrapping and quotation marks don't. These are ignored too, because a match that's missed in the right paragraph can send a cue to the wrong one.
 - **Is an apostrophe a quotation mark?** Its shape makes no difference, but between two letters it's taken as spelling, so "dont" doesn't match "don't". Otherwise a stale "well" could be moved to "we'll". The cost is that a single quotation mark inside a word can't be left out: a cue for "unreal" misses un‘real’, and is moved if one other passage has "unreal". That falls short of rule 4.
-- **May a match stop at an apostrophe, or inside a number?** It does today, so that "Niamh" is found in "Niamh's". But then a stale "She won" is moved to "She won't", and "500 men" to "1,500 men". A move could be made to need whole words, at the cost of more rejections.
 - **Is a sentence inside speech a full sentence?** It is today, so the retake for `He asked, “Why? Why me?” and left.` may be just `He asked, “Why?`. Keeping each speech whole would make some retakes very long. An abbreviation that isn't on the lists also cuts a retake short.
 - **Should an indented line that starts with a number be a cue?** Under `10 | a | b`, the line ` 9 Nobody slept` is added to the correction, since a wrapped correction looks the same. So is text after a line separator such as U+2028. Rejecting them would also reject some cues that are only wrapped.
 - **May a line wrap inside a word with no hyphen?** Not today: "le" and "ft" on two lines don't match "left". Allowing it would let "a part" match "apart" wherever it wraps.
@@ -13,13 +12,14 @@
 ## Rules that must always hold
 1. No cue is lost. Each one, however malformed, is in the edit list or is rejected with its line number and a reason, and never both.
 2. A cue whose quotation is still in the paragraph it names is never moved.
-3. A stale cue is moved only when exactly one passage matches. If several do, it's rejected and I see them all.
+3. A stale cue is moved only when exactly one passage matches, and never to a partial match. If several match, it's rejected and I see them all.
 4. Line wrapping and quotation marks never hide a match.
 5. A retake shows the whole of every sentence that its cues quote from.
 6. The edit list is in reading order, and the narrator never records a sentence twice.
 
 ## Other rules
 - A cue that names a paragraph which the script doesn't have is stale, like any other.
+- In telling whether a match is partial, accents and unseen characters are passed over, and wide digits, commas and full stops count. A digit isn't a letter, so "1990" is whole in "1990's", and nor is a character that counts as a word.
 - Two matches in one sentence are two passages, so a stale cue that has them is rejected.
 - A number in brackets that starts a line inside a paragraph is doubtful, and stops the run, if a paragraph could have that number there. It's still text if a lowercase letter or one of `, ; : .` follows it, unless it's just one more than its paragraph's number.
 - A line break counts as a space, except after a hyphen, a soft hyphen or a zero-width space, and in scripts such as Chinese that wrap anywhere. There each character counts as a word, and so does each wide digit or letter.

@@ -1,6 +1,6 @@
 # pickups
 
-Reads an audiobook proofer's pickup sheet against a numbered script, and prints the sentences to record again, in reading order. A stale cue, whose quotation is no longer in the paragraph it names, is moved if exactly one passage matches. Any cue that can't be placed is rejected with its line number, a reason and any candidates.
+Reads an audiobook proofer's pickup sheet against a numbered script, and prints the sentences to record again, in reading order. A stale cue, whose quotation is no longer in the paragraph it names, is moved if exactly one passage matches, and not as part of a longer word or number. Any cue that can't be placed is rejected with its line number, a reason and any candidates.
 
     stet build
     tmp/main examples/sheet.txt examples/script.txt
@@ -43,13 +43,15 @@ Each cue has those three fields. To continue a cue, indent the next line further
 
 A quotation matches whole words within one paragraph, though a hyphen, an apostrophe or other punctuation divides words. Line wrapping, quotation marks, dashes and capitals make no difference, but accents and other punctuation do. Cues in the same sentence share one retake, and a quotation that runs across sentences joins them into one.
 
+A match is partial if it starts or ends at an apostrophe between two letters, as "She won" does in "She won't", or at a comma or full stop between two digits, as "500 men" does in "1,500 men". A stale cue whose only match is partial is rejected, with that passage as its candidate. Otherwise a partial match counts like any other, so "Niamh" is accepted where its own paragraph has "Niamh's".
+
 ## What's proved, and what's tested
 
 These are proved for every run that prints its report:
 
 - **No cue is lost.** Each line of the sheet that isn't blank or a comment belongs to one cue, and each cue ends up in one retake or one rejection. The printed report names it by its line number.
 - **A cue is rejected only for a reason that's true of it,** and a well-formed one that the rules can place is accepted.
-- **Each cue in the list is in the right place.** One whose quotation is in the paragraph it names is never moved. A stale one is moved exactly when one passage in the whole script matches. If several do, it's rejected, and its candidates are all of them.
+- **Each cue in the list is in the right place.** One whose quotation is in the paragraph it names is never moved. A stale one is moved exactly when one passage in the whole script matches, and that match isn't partial. Otherwise it's rejected, and its candidates are all the matches.
 - **The search finds every match** for a quotation, in the text of every sentence. No match starts or ends between two letters, except in scripts such as Chinese that wrap anywhere.
 - **No text in the script is skipped,** apart from comments and unseen characters that start a line, and a paragraph runs to a blank line, however it's wrapped.
 - **A retake has the sentences that its cues quote from,** and no others. Retakes are in reading order, and no sentence is in two.
@@ -61,6 +63,7 @@ The proofs stop at these steps, which are only tested:
 
 - Folding capitals and accents, which comes before the proof about wrapping, and telling which characters are letters, spaces or quotation marks, beyond the common spaces and marks.
 - Finding where sentences end, and so that a retake is a full sentence. Also that a match is found just the same when it runs from one sentence into the next.
+- Telling which matches are partial.
 - That a space or an apostrophe keeps words apart, so that "a part" doesn't match "apart".
 - Reading CR line endings, `\|` and paragraph numbers, taking the number off a paragraph, and joining a wrapped cue's lines. A line that's indented further and has no bars is always taken as more of the cue above, even if it was meant as a cue.
 - Which scripts are refused, including those with a doubtful number in brackets.

@@ -7,11 +7,20 @@ pub type Placement = in_place(Passage) | moved(Passage) | refused(Refusal)
 pub type Refusal =
   | repeated(List<Passage>)   // the named paragraph has the quotation in different sentences
   | ambiguous(List<Passage>)  // the cue is stale, and several passages match
-  | not_found                 // the cue is stale, and none does
+  | partial(Passage)          // the cue is stale, and its one match is part of a word or a number
+  | not_found                 // the cue is stale, and nothing matches
+
+pub fn Refusal.candidates(self) -> List<Passage> {
+  match self {
+    :repeated(passages) | :ambiguous(passages) => passages
+    :partial(passage) => [passage]
+    :not_found => []
+  }
+}
 
 spec fn Placement.passages(self) -> [Passage] {
   match self {
-    :in_place(passage) | :moved(passage) => [passage]
+    :in_place(passage) | :moved(passage) | :refused(:partial(passage)) => [passage]
     :refused(:repeated(passages) | :ambiguous(passages)) => passages
     :refused(:not_found) => []
   }
@@ -47,6 +56,9 @@ pub spec fn Placement.is_right(self, script: Script, number: Int, quotation: Wor
         and any other in candidates { other.span != first.span }
     }
     :moved(passage) => are_stale_matches([passage], script, number, quotation)
+      and not script.is_partial(passage, quotation)
+    :refused(:partial(passage)) => are_stale_matches([passage], script, number, quotation)
+      and script.is_partial(passage, quotation)
     :refused(:ambiguous(candidates)) =>
       candidates.size >= 2 and are_stale_matches(candidates, script, number, quotation)
     :refused(:not_found) => are_stale_matches([], script, number, quotation)
@@ -105,6 +117,7 @@ pub fn place(script: Script, number: Int, quotation: Wording) -> Placement {
   candidates = script.passages(quotation)
   match candidates {
     [] => :refused(:not_found)
+    [only] if script.is_partial(only, quotation) => :refused(:partial(only))
     [only] => :moved(only)
     else => :refused(:ambiguous(candidates))
   }

@@ -14,6 +14,7 @@ fn placed(number: Int, quotation: Str) -> Text {
     :moved(passage) => ("moved", [passage].list())
     :refused(:repeated(candidates)) => ("repeated", candidates)
     :refused(:ambiguous(candidates)) => ("ambiguous", candidates)
+    :refused(:partial(candidate)) => ("partial", [candidate].list())
     :refused(:not_found) => ("not found", List<Passage>())
   }
 

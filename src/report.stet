@@ -33,6 +33,7 @@ fn explain(script: Script, reason: Reason) -> Text {
     :unplaced(cue, :repeated(passages)) => "the quotation appears {passages.size} times in paragraph {cue.paragraph}, so quote more of it"
     :unplaced(cue, :ambiguous(passages)) =>
       "{explain_staleness(script, cue.paragraph)}, and {passages.size} other passages match"
+    :unplaced(cue, :partial(_)) => "{explain_staleness(script, cue.paragraph)}, and the only match is part of a longer word or number"
     :unplaced(cue, :not_found) =>
       "{explain_staleness(script, cue.paragraph)}, and no other passage matches"
   }
@@ -101,6 +102,10 @@ fn rejection_text(script: Script, rejection: Rejection) -> Text {
   claim result.contains(
     "Rejected line {rejection.entry.line}: {explain(script, rejection.reason)}\n"
   )
+  claim if rejection.reason is :unplaced(_, :partial(only)) {
+    result.contains(candidate_text(script, only.span, 1))
+  }
+
   claim if rejection.reason is :unplaced(_, :repeated(candidates) | :ambiguous(candidates)) {
     every same in candidates.chunks_by(passage => passage.span) {
       result.contains(candidate_text(script, same[0].span, same.size))
@@ -112,7 +117,8 @@ fn rejection_text(script: Script, rejection: Rejection) -> Text {
     "  Cue: {one_line(rejection.entry.text())}\n",
   ]
 
-  if rejection.reason is :unplaced(_, :repeated(candidates) | :ambiguous(candidates)) {
+  if rejection.reason is :unplaced(_, refusal) {
+    candidates = refusal.candidates()
     runs = candidates.chunks_by(passage => passage.span)
     lines += runs.map(same => candidate_text(script, same[0].span, same.size))
   }

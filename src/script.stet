@@ -18,6 +18,7 @@ pub type Paragraph {
   // What's searched is the wording of each sentence in turn, and nothing else.
   claim @wording.bytes == @sentences.flat_map(sentence => wording.bytes_for(sentence.text))
   claim @wording.joints == @sentences.flat_map(sentence => wording.joints_for(sentence.text))
+  claim @wording.tied == @sentences.flat_map(sentence => wording.tied_for(sentence.text))
   // All of the wording is in some sentence.
   claim @wording.bytes.size == (@sentences.last()?.end else 0)
   // Each sentence ends where its own wording does.
@@ -135,6 +136,10 @@ pub fn Script.passages(self, quotation: Wording) -> List<Passage> {
   for index in 0..@paragraphs.size { passages.append(@passages_in(index, quotation)) }
 
   passages
+}
+
+pub fn Script.is_partial(self, passage: Passage, quotation: Wording) -> Bool {
+  @paragraphs[passage.span.paragraph].wording.is_partial_at(quotation, passage.start)
 }
 
 pub fn Script.text_of(self, span: Span) -> Text {

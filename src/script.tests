@@ -65,6 +65,7 @@ test "a passage has each sentence that the quotation touches, and no other" {
 
 table Fragment | text: Str {
   word         | "ran"
+  digit        | "7"
   opening      | " The"
   stop         | "."
   wide_stop    | "。"

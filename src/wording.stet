@@ -3,6 +3,7 @@ part wrapping
 
 import unicode
 import ./characters { Kind }
+import ./ties { Tail }
 
 // How a byte is joined to the one before it.
 pub type Joint =
@@ -12,8 +13,13 @@ pub type Joint =
 
 // What's left of a text without its spaces, quotation marks, dashes and capitals. Each byte has a
 // joint, so that "a part" isn't "apart", and "cat" isn't found in "scatter".
-pub type Wording { pub readonly bytes: List<u8> = [], pub readonly joints: List<Joint> = [] }
+pub type Wording {
+  pub readonly bytes: List<u8> = [],
+  pub readonly joints: List<Joint> = [],
+  pub readonly tied: List<Bool> = [],  // true at the "t" of "won't", and at the "5" of "1,500"
+}
   claim @joints.size == @bytes.size
+  claim @tied.size == @bytes.size
 
 // What has come since the last letter.
 table Behind    | next_letter: Joint {
@@ -77,20 +83,38 @@ spec fn joints_of(start: Behind, chars: [Char]) -> [Joint] {
   joints_of(start, earlier) + [joint] + [Joint.inside].repeat("{last}".size - 1)
 }
 
+spec fn tail_of(chars: [Char]) -> Tail {
+  last = chars.last() else return :other
+  tail_of(chars[..chars.size - 1]).after(last, characters.kind(last))
+}
+
+spec fn tied_of(chars: [Char]) -> [Bool] {
+  claim result.size == bytes_of(chars).size
+
+  last = chars.last() else return []
+  earlier = chars[..chars.size - 1]
+  if not is_kept(last) { return tied_of(earlier) }
+  tied_of(earlier)
+    + [tail_of(earlier).is_tied_to(tail_of(chars))]
+    + [false].repeat("{last}".size - 1)
+}
+
 // Gives one spelling to texts that differ only in case, or in how an accent or ellipsis was typed.
 fn folded(text: Str) -> Text {
   unicode.nfc(unicode.fold_full(unicode.nfd(text))).replace("…", "...")
 }
 
-// The bytes and the joints of a text's wording.
+// The three fields of a text's wording.
 pub spec fn bytes_for(text: Str) -> [u8] { bytes_of(folded(text).char_list()) }
 pub spec fn joints_for(text: Str) -> [Joint] { joints_of(:boundary, folded(text).char_list()) }
+pub spec fn tied_for(text: Str) -> [Bool] { tied_of(folded(text).char_list()) }
 
 pub fn Wording.empty() -> Wording { Wording {} }
 
 pub fn Wording.of(text: Str) -> Wording {
   claim result.bytes == bytes_for(text)
   claim result.joints == joints_for(text)
+  claim result.tied == tied_for(text)
 
   var wording = Wording.empty()
   wording.add(text)
@@ -101,8 +125,9 @@ pub fn Wording.of(text: Str) -> Wording {
 pub fn Wording.add(edit self, text: Str) {
   claim @bytes == old @bytes + bytes_for(text)
   claim @joints == old @joints + joints_for(text)
+  claim @tied == old @tied + tied_for(text)
 
-  var behind = Behind.boundary
+  var behind = Behind.boundary, tail = Tail.other
   spelling = folded(text)
   spec var done: [Char] = []
   for c in spelling.chars {
@@ -110,15 +135,21 @@ pub fn Wording.add(edit self, text: Str) {
     invariant behind == behind_after(:boundary, done)
     invariant @bytes == old @bytes + bytes_of(done)
     invariant @joints == old @joints + joints_of(:boundary, done)
+    invariant tail == tail_of(done)
+    invariant @tied == old @tied + tied_of(done)
 
     kind = characters.kind(c)
+    next_tail = tail.after(c, kind)
     if joint_before(kind, behind) is some(joint) {
       @bytes.extend("{c}")
       @joints.push(joint)
       @joints.grow_to(@bytes.size, :inside)
+      @tied.push(tail.is_tied_to(next_tail))
+      @tied.grow_to(@bytes.size, false)
     }
 
     behind = advance(behind, kind)
+    tail = next_tail
     spec done += [c]
   }
 }
@@ -155,6 +186,20 @@ fn Wording.has_joints_of(self, quotation: Wording, at: Size) -> Bool {
   }
 
   true
+}
+
+// Whether `at` is on either side of a mark that ties a word or a number together.
+fn Wording.is_at_tie(self, at: Size) -> Bool {
+  if at == @bytes.size { return false }
+  @tied[at]
+    or (@bytes.decode_char(at) is some((c, size))
+      and ties.is_separator(c)
+      and @tied.get(at + size) == true)
+}
+
+// Whether the match at `at` is part of a longer word or number, as "won" is of "won't".
+pub fn Wording.is_partial_at(self, quotation: Wording, at: Size) -> Bool {
+  @is_at_tie(at) or @is_at_tie(at + quotation.bytes.size)
 }
 
 // Returns where each match starts, in order. Matches may overlap, as "no no" does in "no no no".
