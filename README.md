@@ -51,7 +51,7 @@ These are proved for every run that prints its report:
 
 - **No cue is lost.** Each line of the sheet that isn't blank or a comment belongs to one cue, and each cue ends up in one retake or one rejection. The printed report names it by its line number.
 - **A cue is rejected only for a reason that's true of it,** and a well-formed one that the rules can place is accepted.
-- **Each cue in the list is in the right place.** One whose quotation is in the paragraph it names is never moved. A stale one is moved exactly when one passage in the whole script matches, and that match isn't partial. Otherwise it's rejected, and its candidates are all the matches.
+- **Each cue in the list is in the right place.** One whose quotation is in the paragraph it names is never moved. A stale one is moved exactly when one passage in the whole script matches, and that match isn't partial. Otherwise it's rejected, and its candidates are all the matches. A match is partial if it starts or ends at an apostrophe between two letters, or at `,` or `.` between two of the digits 0 to 9.
 - **The search finds every match** for a quotation, in the text of every sentence. No match starts or ends between two letters, except in scripts such as Chinese that wrap anywhere.
 - **No text in the script is skipped,** apart from comments and unseen characters that start a line, and a paragraph runs to a blank line, however it's wrapped.
 - **A retake has the sentences that its cues quote from,** and no others. Retakes are in reading order, and no sentence is in two.
@@ -61,9 +61,9 @@ These are proved for every run that prints its report:
 
 The proofs stop at these steps, which are only tested:
 
-- Folding capitals and accents, which comes before the proof about wrapping, and telling which characters are letters, spaces or quotation marks, beyond the common spaces and marks.
+- Folding capitals and accents, which comes before the proof about wrapping, and telling which characters are letters, digits, spaces or quotation marks, beyond the common spaces and marks.
 - Finding where sentences end, and so that a retake is a full sentence. Also that a match is found just the same when it runs from one sentence into the next.
-- Telling which matches are partial.
+- That a match is also partial with other digits or wide marks, or with an accent or an unseen character beside the mark, and that no other match is.
 - That a space or an apostrophe keeps words apart, so that "a part" doesn't match "apart".
 - Reading CR line endings, `\|` and paragraph numbers, taking the number off a paragraph, and joining a wrapped cue's lines. A line that's indented further and has no bars is always taken as more of the cue above, even if it was meant as a cue.
 - Which scripts are refused, including those with a doubtful number in brackets.

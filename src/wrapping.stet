@@ -149,6 +149,41 @@ pub proof fn words_match_whole(
   first_joint(:word, after)
 }
 
+// A match that starts or ends beside the mark in "won't" or "1,500" is partial.
+pub proof fn tied_words_match_partly(
+  text: Str,
+  quotation: Wording,
+  at: Size,
+  before: [Char],
+  left: Char,
+  mark: Char,
+  after: [Char],
+) {
+  require folded(text).char_list() == before + [left, mark] + after, not after.is_empty()
+  require (is_letter(left) and characters.kind(mark) is :apostrophe and is_letter(after[0]))
+    or (left is '0'..='9' and mark is ',' | '.' and after[0] is '0'..='9')
+  require at + quotation.bytes.size <= bytes_for(text).size
+
+  spec sides = [bytes_of(before + [left]).size, bytes_of(before + [left, mark]).size]
+  claim if sides.has(at) or sides.has(at + quotation.bytes.size) {
+    Wording.of(text).is_partial_at(quotation, at)
+  }
+
+  reads_in_parts(:boundary, before + [left, mark], after)
+  first_is_tied(before + [left, mark], after)
+}
+
+spec fn is_letter(c: Char) -> Bool { characters.kind(c) is :letter and not unicode.is_digit(c) }
+
+proof fn first_is_tied(before: [Char], after: [Char]) {
+  require not after.is_empty(), is_kept(after[0])
+  claim bytes_of(before).size < tied_of(before + after).size
+  claim tied_of(before + after)[bytes_of(before).size]
+    == tail_of(before).is_tied_to(tail_of(before + [after[0]]))
+
+  if after.size > 1 { first_is_tied(before, after[..after.size - 1]) }
+}
+
 // The rest of this file is steps toward `filler_never_hides_a_match`.
 
 proof fn reads_in_parts(start: Behind, a: [Char], b: [Char]) {
