@@ -258,6 +258,17 @@ pub fn parse(file: [u8]) -> Script {
       }
   }
 
+  // A number that starts a line inside a paragraph is one that no paragraph could have there.
+  claim if succeeds {
+    read_blocks(file) returns blocks and every index, block in blocks {
+      every offset in 1..block.lines.size {
+        if parse_first_line(block.lines[offset]) is some((number, _)) {
+          number <= block.number or (index + 1 < blocks.size and blocks[index + 1].number <= number)
+        }
+      }
+    }
+  }
+
   blocks = read_blocks(file)
   for index, block in blocks { block.check_wrapped_numbers(blocks.get(index + 1)?.number) }
 

@@ -55,6 +55,82 @@ test "a faulty script is refused, with the line" {
   expect parse(concat(["[1] One.\n", [0xff]])) fails Error { line: 2, problem: :not_utf8 }
 }
 
+// Each number is a step from the one before, so that they mostly rise.
+type Step = Int where -1 <= it <= 4
+type Line = numbered(Step, Opening) | indented_number | plain | comment | blank
+type Lines = List<Line> where it.size <= 7
+
+table Opening | text: Str {
+  capital     | " We ran."
+  lowercase   | " and we ran."
+  ellipsis    | " ...or so."
+  comma       | ", too"
+  nothing     | ""
+}
+
+// What README.md says is read from these lines: each paragraph's number and text, or the fault.
+fn modeled(rows: [(Line, Int, Text)]) -> List<(Int, Text)> {
+  var runs = List<List<(Int, Line, Int, Text)>>(), is_after_blank = true
+  for index, (line, number, text) in rows {
+    if line is :blank {
+      is_after_blank = true
+    } else if line is not :comment or not is_after_blank {
+      if is_after_blank { runs.push([]) }
+      runs[runs.size - 1].push((index + 1, line, number, text))
+      is_after_blank = false
+    }
+  }
+
+  all = runs.flat_map(run => run)
+  if all.all(row => row.1 is :numbered(_, _)) { runs = all.map(row => [row].list()) }
+
+  for index, run in runs {
+    (line, kind, number, _) = run[0]
+    if kind is not :numbered(_, _) { fail Error { line, problem: :unnumbered } }
+    if index > 0 and number <= runs[index - 1][0].2 {
+      fail Error { line, problem: :out_of_order(number, runs[index - 1][0].2) }
+    }
+  }
+
+  for index, run in runs {
+    for (line, kind, number, _) in run[1..] {
+      could_begin = runs[..index + 1].all(above => above[0].2 < number)
+        and runs[index + 1..].all(below => number < below[0].2)
+      if kind is :numbered(_, _) and could_begin {
+        fail Error { line, problem: :doubtful_number(number) }
+      }
+    }
+  }
+
+  runs.map(run => (run[0].2, Text(run.map(row => row.3).join("\n").trim_prefix("[{run[0].2}]"))))
+}
+
+test "any mix of lines is divided into paragraphs, or refused, as the model says" (drawn: Lines) {
+  var rows: List<(Line, Int, Text)> = [(:numbered(0, :capital), 10, "[10] It rained.")], number = 10
+  for line in drawn {
+    if line is :numbered(step, _) { number += step }
+    text = match line {
+      :numbered(_, opening) => "[{number}]{opening.text}"
+      :indented_number => " [{number + 1}] Below."
+      :plain => "All night."
+      :comment => "# Chapter"
+      :blank => " "
+    }
+
+    rows.push((line, number, text))
+  }
+
+  file = rows.map(row => row.2).join("\n")
+  expected = modeled(rows) catch fault {
+    expect parse(file) fails found and found == fault
+    return
+  }
+
+  expect expected == parse(file).paragraphs.map(paragraph => {
+    (paragraph.number, paragraph.sentences.map(sentence => sentence.text).join(""))
+  })
+}
+
 test "a passage has each sentence that the quotation touches, and no other" {
   file = "[1] “It rained.” We ran home. Nobody followed.\n\n[2] It rained again."
   expect sentences_matching(file, "it rained") == ["“It rained.”", "It rained again."]
