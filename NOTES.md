@@ -1,7 +1,6 @@
 # Notes
 
 ## Open questions
-- **May paragraphs follow each other with no blank line?** Not any longer. `[1] It rained.` with `[2] We ran.` directly below could as well be one paragraph, wrapped before a note's number, and a wrong guess breaks rule 4 silently. So a script that's written that way is refused until it's given blank lines.
 - **What if a quotation appears more than once in the paragraph that its cue names?** The cue isn't stale, and SPEC.md doesn't cover it. If every appearance needs the same retake, the cue is accepted. Otherwise it's rejected with its candidates, since taking the first could retake the wrong sentence.
 - **Do capitals and dashes count?** SPEC.md only says that wrapping and quotation marks don't. These are ignored too, because a match that's missed in the right paragraph can send a cue to the wrong one.
 - **Is an apostrophe a quotation mark?** Its shape makes no difference, but between two letters it's taken as spelling, so "dont" doesn't match "don't". Otherwise a stale "well" could be moved to "we'll". The cost is that a single quotation mark inside a word can't be left out: a cue for "unreal" misses un‘real’, and is moved if one other passage has "unreal". That falls short of rule 4.
@@ -13,15 +12,16 @@
 1. No cue is lost. Each one, however malformed, is in the edit list or is rejected with its line number and a reason, and never both.
 2. A cue whose quotation is still in the paragraph it names is never moved.
 3. A stale cue is moved only when exactly one passage matches, and never to a partial match. If several match, it's rejected and I see them all.
-4. Line wrapping and quotation marks never hide a match.
+4. Line wrapping and quotation marks never hide a match, except that a script whose only wrapping comes just before numbers in brackets is read as one paragraph to a line.
 5. A retake shows the whole of every sentence that its cues quote from.
 6. The edit list is in reading order, and the narrator never records a sentence twice.
+7. A line that could begin a paragraph is never silently joined to the one above.
 
 ## Other rules
 - A cue that names a paragraph which the script doesn't have is stale, like any other.
 - In telling whether a match is partial, accents and unseen characters are passed over, and wide digits, commas and full stops count. A digit isn't a letter, so "1990" is whole in "1990's", and nor is a character that counts as a word.
 - Two matches in one sentence are two passages, so a stale cue that has them is rejected.
-- A number in brackets that starts a line inside a paragraph is doubtful, and stops the run, if a paragraph could have that number there. It's still text if a lowercase letter or one of `, ; : .` follows it, unless it's just one more than its paragraph's number.
+- A line that starts with `# ` directly below a paragraph's line is text, so a script that has one isn't read as one paragraph to a line.
 - A line break counts as a space, except after a hyphen, a soft hyphen or a zero-width space, and in scripts such as Chinese that wrap anywhere. There each character counts as a word, and so does each wide digit or letter.
 - A hyphen inside a word may or may not divide it, since wrapping could have put it there. So "well-known" matches both "well known" and "wellknown".
 - The same goes for a hyphen with quotation marks beside it, and for a quotation mark inside a word. So un“real” matches both "un real" and "unreal".

@@ -28,9 +28,12 @@ It exits with 0 if every cue was accepted, 1 if any was rejected, 2 if the comma
 
     [2] Nobody slept.
 
-A paragraph begins with its number in brackets at the start of a line, and runs to a blank line. Numbers must rise, and may skip. Both files are UTF-8.
+A paragraph begins with its number in brackets at the start of a line. Numbers must rise, and may skip. Both files are UTF-8.
 
-Wrapping may put a number such as `[7]` at the start of a line inside a paragraph, and it's read as text. But if it looks like a paragraph whose blank line was left out, the script is refused: add the blank line, or indent the number.
+- If every line that isn't blank or a comment starts with a number in brackets, each such line is a paragraph, with or without blank lines between.
+- In any other script, a paragraph runs to a blank line. If a line inside it starts with a number in brackets that's between this paragraph's and the next one's, or any higher number in the last paragraph, the script is refused: add a blank line, or indent the number. Any other such number, or an indented one, is text.
+
+That puts a limit on wrapping. A script whose only wrapping comes just before numbers such as `[7]` is read as one paragraph to a line. Indent the number to keep it as text.
 
 ## The sheet
 
@@ -53,11 +56,12 @@ These are proved for every run that prints its report:
 - **A cue is rejected only for a reason that's true of it,** and a well-formed one that the rules can place is accepted.
 - **Each cue in the list is in the right place.** One whose quotation is in the paragraph it names is never moved. A stale one is moved exactly when one passage in the whole script matches, and that match isn't partial. Otherwise it's rejected, and its candidates are all the matches. A match is partial if it starts or ends at an apostrophe between two letters, or at `,` or `.` between two of the digits 0 to 9.
 - **The search finds every match** for a quotation, in the text of every sentence. No match starts or ends between two letters, except in scripts such as Chinese that wrap anywhere.
-- **No text in the script is skipped,** apart from comments and unseen characters that start a line, and a paragraph runs to a blank line, however it's wrapped.
+- **No text in the script is skipped,** apart from comments and unseen characters that start a line. Each paragraph is one line, or else each runs to a blank line.
+- **No line that could begin a paragraph is joined to the one above.** A number that starts a line inside a paragraph is always one that no paragraph could have there.
 - **A retake has the sentences that its cues quote from,** and no others. Retakes are in reading order, and no sentence is in two.
 - **The report shows** each retake's paragraph number and sentences, each correction, and each rejection's reason and candidates.
 
-**Line wrapping and quotation marks never hide a match** is proved in src/wrapping.stet. If a quotation has the same words and punctuation as part of a text, it matches, whatever spaces, line breaks, quotation marks, hyphens and dashes each has between them. Inside a word, either may have quotation marks, or a hyphen with a line break after it. An apostrophe between two letters is spelling, so "we'll" isn't "well".
+**Line wrapping and quotation marks never hide a match** is proved in src/wrapping.stet, once the script has been divided into paragraphs. If a quotation has the same words and punctuation as part of a text, it matches, whatever spaces, line breaks, quotation marks, hyphens and dashes each has between them. Inside a word, either may have quotation marks, or a hyphen with a line break after it. An apostrophe between two letters is spelling, so "we'll" isn't "well".
 
 The proofs stop at these steps, which are only tested:
 
@@ -66,7 +70,7 @@ The proofs stop at these steps, which are only tested:
 - That a match is also partial with other digits or wide marks, or with an accent or an unseen character beside the mark, and that no other match is.
 - That a space or an apostrophe keeps words apart, so that "a part" doesn't match "apart".
 - Reading CR line endings, `\|` and paragraph numbers, taking the number off a paragraph, and joining a wrapped cue's lines. A line that's indented further and has no bars is always taken as more of the cue above, even if it was meant as a cue.
-- Which scripts are refused, including those with a doubtful number in brackets.
+- Telling whether a script has one paragraph to a line, and that a good script isn't refused.
 - The report's wording, order, summary and numbering of retakes and sentences, undoing the wrapping for display, and that nothing is printed twice.
 
 The tests compare the whole report with a separate model, on generated scripts and sheets that include malformed cues. They also run 3,000 cues against a 3 MB script, which takes about a second. No rule is left to a check at run time.

@@ -5,7 +5,7 @@ fn with_tool(scene: fn()) {
   files = [
     ("script", "[1] It rained. We ran.\n"),
     ("shuffled", "[2] It rained.\n\n[1] We ran.\n"),
-    ("crowded", "[1] It rained.\n[2] We ran.\n"),
+    ("crowded", "[1] It rained.\n[2] We\nran.\n"),
     ("good", "1 | ran | not \"run\"\n"),
     ("mixed", "oops\n1 | ran | not \"run\"\n"),
   ]

@@ -227,16 +227,17 @@ fn cue_text(cue: Cue, quotation: Str) -> Text {
   flaw.layout.replace("N", "{cue.number}").replace("Q", unwrapped(quotation)).trim()
 }
 
+// A script that's only wrapped before "[1]" has one paragraph to a line, and its numbers don't
+// rise.
+fn is_refused(script: Str) -> Bool {
+  script.contains("\n[1]") and script.lines().all(line => line.is_empty() or line.starts_with("["))
+}
+
 fn counted(count: Int, noun: Str) -> Text {
   "{count} {noun}" + if count == 1 { "" } else { "s" }
 }
 
-test "the report agrees with the model" (
-  paragraphs: Paragraphs,
-  cues: List<Cue>,
-  margin: Margin,
-  unseen: Unseen,
-) with scenarios {
+fn expect_agreement(paragraphs: Paragraphs, cues: [Cue], margin: Margin, unseen: Unseen) {
   var script = "", sheet = "", accepted = List<(Match, Text)>(), rejected = List<Text>(), moved = 0
   for index, paragraph in paragraphs {
     script.add("[{index + 1}]" + paragraph.map(sentence_text).join("") + "\n\n")
@@ -271,7 +272,27 @@ test "the report agrees with the model" (
   files = [("sheet", sheet_bytes[..]), ("script", script_text.bytes)]
   scenarios.run(main.main, autostart: false, files: files, () => {
     result = run_command("sheet script")
+    if is_refused(script) {
+      expect result.exit_code == 2 and result.stdout == ""
+      expect result.stderr.contains("paragraph 1 can't follow paragraph ")
+      return
+    }
+
     expect result.stdout == (listed + rejected).join("") + summary
     expect result.exit_code == if rejected.is_empty() { 0 } else { 1 }
   })
+}
+
+test "the report agrees with the model" (
+  paragraphs: Paragraphs,
+  cues: List<Cue>,
+  margin: Margin,
+  unseen: Unseen,
+) with scenarios {
+  expect_agreement(paragraphs, cues, margin, unseen)
+}
+
+// This is seldom drawn.
+test "so does the refusal of a script that's only wrapped before a number" with scenarios {
+  expect_agreement([[[(:note, :flush)]]], [], :flush, :nothing)
 }

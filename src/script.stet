@@ -1,5 +1,4 @@
 // Reads a script, and finds the passages in it that match a quotation.
-import unicode
 import ./lines
 import ./sentences
 import ./wording { Wording }
@@ -159,7 +158,7 @@ fn parse_first_line(line: Str) -> (Int, Str)? {
 
 spec fn Block.has_line(self, index: Int) -> Bool { @line <= index + 1 < @line + @lines.size }
 
-// The block is a numbered line of the file, and all that follows up to a blank line or the end.
+// The block is a numbered line of the file, and any that follow it, none of which is blank.
 spec fn Block.is_from(self, file: [List<u8>]) -> Bool {
   1 <= @line
     and 1 <= @lines.size
@@ -177,7 +176,21 @@ spec fn Block.is_ended(self, file: [List<u8>]) -> Bool {
   lines.is_blank(below.utf8_lossy())
 }
 
-// Only a blank line ends a paragraph, since wrapping can put anything at the start of a line.
+fn is_numbered(line: [u8]) -> Bool { parse_first_line(line.utf8_lossy()) is not none }
+
+// Whether every line is numbered, blank or a comment. A line below a numbered one is no comment.
+fn has_paragraph_per_line(file: [List<u8>]) -> Bool {
+  for index, line in file {
+    text = line.utf8_lossy()
+    is_comment = lines.is_comment(text) and (index == 0 or not is_numbered(file[index - 1]))
+    if not (is_numbered(line) or lines.is_blank(text) or is_comment) { return false }
+  }
+
+  true
+}
+
+// In a script that's wrapped, only a blank line ends a paragraph, since wrapping can put anything
+// at the start of a line.
 fn read_blocks(file: [u8]) -> List<Block> {
   claim if succeeds {
     every later in 0..result.size {
@@ -194,14 +207,22 @@ fn read_blocks(file: [u8]) -> List<Block> {
   }
 
   claim if succeeds {
-    every block in result { block.is_from(all) and block.is_ended(all) }
+    every block in result {
+      block.is_from(all)
+        and if has_paragraph_per_line(all) { block.lines.size == 1 } else { block.is_ended(all) }
+    }
   }
 
+  file_lines = lines.split(file)
+  is_wrapped = not has_paragraph_per_line(file_lines)
   var blocks = List<Block>(), is_in_paragraph = false
-  for index, bytes in lines.split(file) {
+  for index, bytes in file_lines {
+    invariant is_wrapped or not is_in_paragraph
     invariant every block in blocks { block.is_from(all) }
     invariant every at, block in blocks {
-      if is_in_paragraph and at == blocks.size - 1 {
+      if not is_wrapped {
+        block.lines.size == 1
+      } else if is_in_paragraph and at == blocks.size - 1 {
         block.line + block.lines.size == index + 1
       } else {
         block.is_ended(all)
@@ -219,7 +240,7 @@ fn read_blocks(file: [u8]) -> List<Block> {
       }
 
       blocks.push(Block { line: index + 1, number, lines: [text] })
-      is_in_paragraph = true
+      is_in_paragraph = is_wrapped
     } else if not lines.is_comment(line) {
       fail Error { line: index + 1, problem: :unnumbered }
     }
@@ -228,19 +249,23 @@ fn read_blocks(file: [u8]) -> List<Block> {
   blocks
 }
 
-fn is_mid_sentence(text: Str) -> Bool {
-  unicode.trim(text).chars.first() is some(c)
-    and (unicode.is_lower(c) or c is ',' | ';' | ':' | '.')
+// Any number that starts a line inside the block is one that no paragraph could have there.
+spec fn Block.hides_no_paragraph(self, next: Int?) -> Bool {
+  every offset in 1..@lines.size {
+    if parse_first_line(@lines[offset]) is some((number, _)) {
+      number <= @number or (next is some(limit) and limit <= number)
+    }
+  }
 }
 
 // Refuses a line that could be a paragraph whose blank line was left out. Guessing either way could
 // send the narrator to the wrong paragraph. `next` is the number of the block below.
 fn Block.check_wrapped_numbers(self, next: Int?) {
+  claim succeeds == @hides_no_paragraph(next)
+
   for offset in 1..@lines.size {
-    (number, text) = parse_first_line(@lines[offset]) else continue
-    fits_order = @number < number and not (next is some(limit) and limit <= number)
-    following = text + (@lines.get(offset + 1) else "")
-    if fits_order and (number - 1 == @number or not is_mid_sentence(following)) {
+    (number, _) = parse_first_line(@lines[offset]) else continue
+    if @number < number and not (next is some(limit) and limit <= number) {
       fail Error { line: @line + offset, problem: :doubtful_number(number) }
     }
   }
@@ -258,15 +283,10 @@ pub fn parse(file: [u8]) -> Script {
       }
   }
 
-  // A number that starts a line inside a paragraph is one that no paragraph could have there.
+  // No line that could begin a paragraph is joined to the one above.
   claim if succeeds {
-    read_blocks(file) returns blocks and every index, block in blocks {
-      every offset in 1..block.lines.size {
-        if parse_first_line(block.lines[offset]) is some((number, _)) {
-          number <= block.number or (index + 1 < blocks.size and blocks[index + 1].number <= number)
-        }
-      }
-    }
+    read_blocks(file) returns blocks
+      and every index, block in blocks { block.hides_no_paragraph(blocks.get(index + 1)?.number) }
   }
 
   blocks = read_blocks(file)

@@ -21,29 +21,46 @@ test "a wrapped line that looks like something else is still text" {
     == ["1: Press\n# and\n[sic] see\n [2] too"]
 }
 
+test "if every line is numbered, blank or a comment, each numbered one is a paragraph" {
+  expect outline("# One\n# Two\n[1] roses\n[2] violets\n\n# Three\n[7]\n")
+    == ["1: roses", "2: violets", "7:"]
+  expect outline("[1] See note\n[7] for more.") == ["1: See note", "7: for more."]
+  expect parse("[3] Go\n[1] Now\n\n[5] Stop") fails Error { line: 2, problem: :out_of_order(1, 3) }
+}
+
 test "wrapping before a number in brackets doesn't hide a match" {
-  file = "[1] See note" + each(" [7] ", "\n[7] ", "\n[7]\n", " [7]\n") + "for more."
-  expect parse(file).paragraphs.size == 1
+  file = "[1] See\nnote" + each(" [7] ", "\n[7] ", "\n[7]\n", " [7]\n") + "for more.\n\n[2] End."
+  expect parse(file).paragraphs.size == 2
   expect sentences_matching(file, "note [7] for").size == 1
 }
 
 test "a wrapped number that no paragraph could have there is text" {
   number = each(0, 3, 5, 1984)
-  expect outline("[3] Go\n[{number}] Now\n\n[5] Stop") == ["3: Go\n[{number}] Now", "5: Stop"]
+  expect outline("[3] Go\n[{number}] Now\n\n[5] Stop\nit")
+    == ["3: Go\n[{number}] Now", "5: Stop\nit"]
 }
 
 test "a number that could be a paragraph's or part of the text is refused, not guessed at" {
-  expect parse("[1] One.\n[2] Two.") fails Error { line: 2, problem: :doubtful_number(2) }
-  expect parse("[1] roses\n[2] violets") fails Error { line: 2, problem: :doubtful_number(2) }
+  expect parse("[1] One.\n[2] Two.\n" + each("Three.", "# Three", " [3]")) fails Error {
+    line: 2,
+    problem: :doubtful_number(2),
+  }
+
+  expect parse("[1] roses\n[2] violets\ntoo") fails Error { line: 2, problem: :doubtful_number(2) }
   expect parse(
-    "[1] One.\n\n[3] Part\ntwo\n[7]" + each("", " Rain.", "\n“oh”", " Go.\n\n[8] No.")
+    "[1] One.\n\n[3] Part\ntwo\n[7]"
+      + each("", " Rain.", " for more.", ", too", "\n“oh”", " Go.\n\n[8] No.")
   ) fails Error { line: 5, problem: :doubtful_number(7) }
 }
 
 test "a byte order mark or a page break doesn't hide a paragraph's number" {
   unseen = each("\u{feff}", "\u{c}")
-  expect parse("[1] One.\n{unseen}[2] Two.") fails Error { line: 2, problem: :doubtful_number(2) }
-  expect outline("[1] One.\n\n{unseen}[2] Two.") == ["1: One.", "2: Two."]
+  expect parse("[1] One.\n{unseen}[2] Two.\nThree.") fails Error {
+    line: 2,
+    problem: :doubtful_number(2),
+  }
+
+  expect outline("[1] One.{each("\n", "\n\n")}{unseen}[2] Two.") == ["1: One.", "2: Two."]
 }
 
 test "a faulty script is refused, with the line" {
