@@ -247,3 +247,81 @@ test "in a wrapped script, a number that's out of order or indented is text" wit
 
   expect_run(cues, script_text, CommandResult { stdout })
 }
+
+test "a stop inside speech doesn't cut the sentence around it" with scenarios {
+  script_text = """
+    [1] It was dark. She shouted “Stop! Thief!” and ran. Nobody came.
+
+    [2] "Go," he said. The sign read "Keep out. Bull in
+    field. No dogs", so we left.
+    """
+
+  cues = """
+    1 | She shouted | too loud
+    1 | and ran | clipped
+    1 | Nobody came | noise
+    2 | Bull in field | popped
+    """
+
+  stdout = """
+    Retake 1: Paragraph 1, sentence 2
+      Read: She shouted “Stop! Thief!” and ran.
+      Line 1: She shouted
+        Fix: too loud
+      Line 2: and ran
+        Fix: clipped
+
+    Retake 2: Paragraph 1, sentence 3
+      Read: Nobody came.
+      Line 3: Nobody came
+        Fix: noise
+
+    Retake 3: Paragraph 2, sentence 2
+      Read: The sign read "Keep out. Bull in field. No dogs", so we left.
+      Line 4: Bull in field
+        Fix: popped
+
+    4 cues: 4 accepted (0 moved) in 3 retakes, 0 rejected
+
+    """
+
+  expect_run(cues, script_text, CommandResult { stdout })
+}
+
+test "other speech is still divided into short retakes" with scenarios {
+  script_text = """
+    [1] “I came. I saw. I left,” she said.
+
+    [2] Anna said, “It is late. We must go.” The door shut.
+
+    [3] He said, “Wait here. I will be back, and soon.
+    """
+
+  cues = """
+    1 | I saw | noise
+    2 | Anna said | say "AH-na"
+    3 | be back | popped
+    """
+
+  stdout = """
+    Retake 1: Paragraph 1, sentence 2
+      Read: I saw.
+      Line 1: I saw
+        Fix: noise
+
+    Retake 2: Paragraph 2, sentence 1
+      Read: Anna said, “It is late.
+      Line 2: Anna said
+        Fix: say "AH-na"
+
+    Retake 3: Paragraph 3, sentence 2
+      Read: I will be back, and soon.
+      Line 3: be back
+        Fix: popped
+
+    3 cues: 3 accepted (0 moved) in 3 retakes, 0 rejected
+
+    """
+
+  expect_run(cues, script_text, CommandResult { stdout })
+}
