@@ -159,3 +159,58 @@ test "spaces between nested quotation marks don't change the sentences" {
   spaced = split(paragraph.replace("~", space)).map(sentence => sentence.replace(space, ""))
   expect spaced == split(paragraph.replace("~", "")).map(sentence => sentence.replace(space, ""))
 }
+
+table Token | text: Str {
+  capital   | " Then"
+  lowercase | " ran"
+  number    | "\n5"
+  stop      | "."
+  shout     | "! The"
+  comma     | ","
+  opening   | " “"
+  closing   | "”"
+  straight  | "\""
+  spaced    | " \""
+}
+
+// The positions of each speech's two marks, in text whose characters are given.
+fn modeled_speeches(chars: [Char]) -> List<(Int, Int)> {
+  var found = List<(Int, Int)>()
+  for at, c in chars {
+    opens = c == '“' or (c == '"' and chars[..at].count(other => other == '"') % 2 == 0)
+    closer = if c == '“' { '”' } else { '"' }
+    if opens and chars[at + 1..].find(closer) is some(offset) { found.push((at, at + 1 + offset)) }
+  }
+
+  found
+}
+
+fn is_in_word(c: Char) -> Bool { c is 'a'..='z' | 'A'..='Z' | '0'..='9' }
+
+// Speech in single marks is divided at every stop that can end a sentence. The model starts from
+// those places, and passes over the ones that README.md says are inside a sentence.
+fn modeled_split(paragraph: Str) -> List<Text> {
+  chars = paragraph.char_list()
+  var found = List<Text>(), start = 0, end = 0
+  for piece in split(paragraph.replace("“", "‘").replace("”", "’").replace("\"", "'")) {
+    end += piece.char_count()
+    stop = chars[..end].find_last_where(c => c is '.' | '!') else 0
+    goes_on = modeled_speeches(chars).any(((open, close)) => {
+      start <= open < stop < close
+        and chars[start..open].any(is_in_word)
+        and chars[close..].first_where(is_in_word) is some('a'..='z')
+    })
+
+    if end == chars.size or not goes_on {
+      found.push(chars[start..end].map(c => "{c}").join(""))
+      start = end
+    }
+  }
+
+  found
+}
+
+test "any mix of words, stops and double marks is divided as the model says" (tokens: List<Token>) {
+  paragraph = tokens.map(token => token.text).join("")
+  expect split(paragraph).map(sentence => Text(sentence)) == modeled_split(paragraph)
+}
