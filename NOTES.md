@@ -4,7 +4,6 @@
 - **What if a quotation appears more than once in the paragraph that its cue names?** The cue isn't stale, and SPEC.md doesn't cover it. If every appearance needs the same retake, the cue is accepted. Otherwise it's rejected with its candidates, since taking the first could retake the wrong sentence.
 - **Do capitals and dashes count?** SPEC.md only says that wrapping and quotation marks don't. These are ignored too, because a match that's missed in the right paragraph can send a cue to the wrong one.
 - **Is an apostrophe a quotation mark?** Its shape makes no difference, but between two letters it's taken as spelling, so "dont" doesn't match "don't". Otherwise a stale "well" could be moved to "we'll". The cost is that a single quotation mark inside a word can't be left out: a cue for "unreal" misses un‘real’, and is moved if one other passage has "unreal". That falls short of rule 4.
-- **Is a sentence inside speech a full sentence?** It is today, so the retake for `He asked, “Why? Why me?” and left.` may be just `He asked, “Why?`. Keeping each speech whole would make some retakes very long. An abbreviation that isn't on the lists also cuts a retake short.
 - **Should an indented line that starts with a number be a cue?** Under `10 | a | b`, the line ` 9 Nobody slept` is added to the correction, since a wrapped correction looks the same. So is text after a line separator such as U+2028. Rejecting them would also reject some cues that are only wrapped.
 - **May a line wrap inside a word with no hyphen?** Not today: "le" and "ft" on two lines don't match "left". Allowing it would let "a part" match "apart" wherever it wraps.
 
@@ -29,6 +28,7 @@
 - Byte order marks, page breaks and other unseen characters at the start of a line are ignored, in both files.
 - Lines end at LF, CR LF or CR. Other line separators, such as U+2028, count as spaces, and a line with text after one is never a comment.
 - A cue that isn't UTF-8, or has an empty quotation or correction, is rejected alone. A fault in the script stops the run with no list, because text that was skipped could hold a second match.
+- Every “ opens a speech, even inside another, and curly and straight marks are paired separately. A number counts as a word before or after a speech.
 - A retake lists its cues in the order of their quotations. Duplicate and conflicting cues are all kept, for the editor to settle.
 - Rejections follow the retakes, in the sheet's order.
 - Control characters and direction marks in either file are printed as U+FFFD.

@@ -29,6 +29,9 @@ fn word_list(text: Str) -> List<Text> { text.words().map(word => Text(word)) }
 // ` she said`.
 type Ending { before: Str, stops: Str, closers: Str, after: Str }
 
+// Where a speech's two quotation marks are in its paragraph.
+type Speech { open: Size, close: Size }
+
 // Chinese and Japanese have no space after these.
 fn is_wide_stop(c: Char) -> Bool { c is '。' | '！' | '？' }
 
@@ -118,11 +121,48 @@ fn skip_closers(text: Str, is_wide: Bool) -> Str {
   }
 }
 
-fn first_sentence_size(text: Str) -> Size {
+// Finds the speeches in double marks whose next word is in lowercase, in the order that they open.
+fn speeches_before_lowercase(paragraph: Str) -> List<Speech> {
+  var found = List<Speech>(), awaiting_word = List<Speech>()
+  var open_curly = List<Size>(), open_straight: Size? = none
+  for (at, c) in unicode.char_indices(paragraph) {
+    if c == '“' {
+      open_curly.push(at)
+    } else if c == '”' {
+      for open in open_curly { awaiting_word.push(Speech { open, close: at }) }
+      open_curly.clear()
+    } else if c == '"' {
+      match open_straight.take() {
+        some(open) => awaiting_word.push(Speech { open, close: at })
+        none => open_straight = at
+      }
+    } else if not awaiting_word.is_empty()
+        and is_alphanumeric(c)
+        and not characters.is_quotation_mark(c) {
+      if unicode.is_lower(c) { found.extend(awaiting_word) }
+      awaiting_word.clear()
+    }
+  }
+
+  found.sorted_by(speech => speech.open)
+}
+
+// Returns the size of the sentence at `start`. It goes on through any of `speeches` that opens
+// after its first word.
+fn sentence_size(paragraph: Str, start: Size, speeches: [Speech]) -> Size {
+  text = paragraph[start..]
+  first_word = start + unicode.split_prefix_where(text, c => not is_alphanumeric(c)).0.size
+  var next_speech = speeches.partition_point(speech => speech.open < first_word), speech_end = 0
   var rest = text
   loop {
     (_, from_stops) = unicode.split_prefix_where(rest, c => not is_stop(c))
     if from_stops.is_empty() { return text.size }
+
+    stop = paragraph.size - from_stops.size
+    while speeches.get(next_speech) is some(speech) and speech.open < stop {
+      speech_end = max(speech_end, speech.close)
+      next_speech += 1
+    }
 
     (stops, from_closers) = unicode.split_prefix_where(from_stops, is_stop)
     rest = skip_closers(from_closers, stops.chars.any(is_wide_stop))
@@ -133,7 +173,7 @@ fn first_sentence_size(text: Str) -> Size {
       after: rest,
     }
 
-    if ending.ends_sentence() { return text.size - rest.size }
+    if speech_end <= stop and ending.ends_sentence() { return text.size - rest.size }
   }
 }
 
@@ -141,9 +181,10 @@ fn first_sentence_size(text: Str) -> Size {
 pub fn split(paragraph: Str) -> List<Str> {
   claim result.flat_map(sentence => sentence.bytes) == paragraph.bytes
 
+  speeches = speeches_before_lowercase(paragraph)
   var sentences = List<Str>(), rest = paragraph
   while not rest.is_empty() {
-    size = first_sentence_size(rest)
+    size = sentence_size(paragraph, paragraph.size - rest.size, speeches)
     sentences.push(rest[..size])
     rest = rest[size..]
   }

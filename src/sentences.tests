@@ -44,6 +44,32 @@ test "speech stays with the words that say who spoke" {
   )
 }
 
+test "a speech in the middle of a sentence isn't divided" {
+  expect splits_at_bars(
+    each(
+      "He asked, “Why? Why me?” and left.| Ben stayed.",
+      "It read \"Shut. Go home\" (or so), and \"Bull. Keep out\"... which we did.",
+      "“I saw it.| He yelled \"Stop! Thief!\" and ran.| That's all,” she said.",
+      "“Never closed.| She cried “Stop! Thief!” and ran.",
+      "He cried “Stop! Thief!” ʼcause he could.",
+      "Il cria “Halte! Voleur!” à Anne.",
+    )
+  )
+}
+
+test "any other speech is" {
+  expect splits_at_bars(
+    each(
+      "Ben sat.| —“I came.| I saw,” she said.",
+      "She cried “Stop!| Thief” 5 times.",
+      "She cried “Stop!| Thief!”",
+      "She cried ‘Stop!| Thief!’ and ran.",
+      "She cried “Stop!| Thief!\" and ran.",
+      "He said \"go\" twice.| Ben said \"no\" and sat.",
+    )
+  )
+}
+
 test "a closing mark with a space before it stays with its sentence" {
   expect splits_at_bars(
     each(
