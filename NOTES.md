@@ -1,11 +1,7 @@
 # Notes
 
 ## Open questions
-- **What if a quotation appears more than once in the paragraph that its cue names?** The cue isn't stale, and SPEC.md doesn't cover it. If every appearance needs the same retake, the cue is accepted. Otherwise it's rejected with its candidates, since taking the first could retake the wrong sentence.
-- **Do capitals and dashes count?** SPEC.md only says that wrapping and quotation marks don't. These are ignored too, because a match that's missed in the right paragraph can send a cue to the wrong one.
-- **Is an apostrophe a quotation mark?** Its shape makes no difference, but between two letters it's taken as spelling, so "dont" doesn't match "don't". Otherwise a stale "well" could be moved to "we'll". The cost is that a single quotation mark inside a word can't be left out: a cue for "unreal" misses un‘real’, and is moved if one other passage has "unreal". That falls short of rule 4.
-- **Should an indented line that starts with a number be a cue?** Under `10 | a | b`, the line ` 9 Nobody slept` is added to the correction, since a wrapped correction looks the same. So is text after a line separator such as U+2028. Rejecting them would also reject some cues that are only wrapped.
-- **May a line wrap inside a word with no hyphen?** Not today: "le" and "ft" on two lines don't match "left". Allowing it would let "a part" match "apart" wherever it wraps.
+- **Is a match partial if it stops where a word was wrapped?** Not today, since only an apostrophe, a comma or a full stop makes it so, and not one with a hyphen or a line break beside it. So a stale "happy" can be moved to "un-" and "happy" on two lines, and "Brien" to "O’-" and "Brien". Such a hyphen can't be told from the one in "well-known".
 
 ## Rules that must always hold
 1. No cue is lost. Each one, however malformed, is in the edit list or is rejected with its line number and a reason, and never both.
@@ -17,8 +13,13 @@
 7. A line that could begin a paragraph is never silently joined to the one above.
 
 ## Other rules
+- A quotation that's repeated in different sentences of its own paragraph is rejected, with its candidates. If every appearance needs the same retake, it's accepted.
+- Capitals and dashes don't count in matching.
+- A single mark between two letters is spelling, whatever its shape, even in un‘real’. So "dont" doesn't match "don't", nor "unreal" un‘real’, and rule 4 doesn't cover them.
+- A word can't wrap without a hyphen: "le" and "ft" on two lines don't match "left".
+- A line with no bars that's indented past its cue continues it, even if it starts with a number. So does text after a line separator such as U+2028.
 - A cue that names a paragraph which the script doesn't have is stale, like any other.
-- In telling whether a match is partial, accents and unseen characters are passed over, and wide digits, commas and full stops count. A digit isn't a letter, so "1990" is whole in "1990's", and nor is a character that counts as a word.
+- In telling whether a match is partial, accents and unseen characters are passed over, and wide digits, commas and full stops count. A digit isn't a letter, so "1990" is whole in "1990's". A single mark between two characters of a script such as Chinese is a quotation mark.
 - Two matches in one sentence are two passages, so a stale cue that has them is rejected.
 - A line that starts with `# ` directly below a paragraph's line is text, so a script that has one isn't read as one paragraph to a line.
 - A line break counts as a space, except after a hyphen, a soft hyphen or a zero-width space, and in scripts such as Chinese that wrap anywhere. There each character counts as a word, and so does each wide digit or letter.
