@@ -108,6 +108,7 @@ pub proof fn filler_never_hides_a_match(
   filler_adds_nothing(behind_after(:boundary, before + middle), text_end)
   reads_in_parts(:boundary, before + middle + text_end, after)
   if not after.is_empty() {
+    // The same fact as at the start of the match makes its end an edge.
     word_start_is_an_edge(before + middle, text_end, after[0])
     first_joint(behind_after(:boundary, before + middle + text_end), after)
   }
