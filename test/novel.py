@@ -11,11 +11,12 @@ rng = random.Random(1)
 vocabulary = "the a and of to tide lamp ferry rowed slept don’t well-worn café slowly".split()
 
 # Each paragraph has one phrase of its own, and one sentence that all of them share.
-with open("script", "w", encoding="utf-8") as script:
+with open("script", "w", encoding="utf-8") as script, open("flat", "w", encoding="utf-8") as flat:
     for number in range(1, PARAGRAPHS + 1):
         filler = " ".join(rng.choices(vocabulary, k=40))
         text = f"[{number}] Then {filler}. She saw “boat {number}” sink. Nobody slept."
         script.write(textwrap.fill(text, 72) + "\n\n")
+        flat.write(text + "\n")
 
 # Two cues in three are stale, so the whole script is searched for them.
 targets = rng.sample(range(1, PARAGRAPHS + 1), CUES)
@@ -34,3 +35,9 @@ assert [int(number) for number in retaken] == sorted(targets)
 assert result.stdout.count(", sentence 3: Nobody slept.\n") == PARAGRAPHS
 summary = "3,001 cues: 3,000 accepted (2,000 moved) in 3,000 retakes, 1 rejected\n"
 assert result.stdout.endswith(summary)
+
+# The same script with one paragraph to a line gives the same report.
+unwrapped = subprocess.run(
+    [os.environ["PROGRAM"], "sheet", "flat"], capture_output=True, encoding="utf-8", timeout=120
+)
+assert (unwrapped.returncode, unwrapped.stdout) == (1, result.stdout), unwrapped.stderr
