@@ -66,14 +66,14 @@ These are proved for every run that prints its report:
 The proofs stop at these steps, which are only tested:
 
 - Folding capitals and accents, which comes before the proof about wrapping, and telling which characters are letters, digits, spaces or quotation marks, beyond the common spaces and marks.
-- Finding where sentences end, and so that a retake is a full sentence. Also that a match is found just the same when it runs from one sentence into the next.
+- Finding where sentences end, and so that a retake is a full sentence. Also that reading a paragraph a sentence at a time changes nothing about what matches, or which matches are partial.
 - That a match is also partial with other digits or wide marks, or with an accent or an unseen character beside the mark, and that no other match is.
 - That a space or an apostrophe keeps words apart, so that "a part" doesn't match "apart".
 - Reading CR line endings, `\|` and paragraph numbers, taking the number off a paragraph, and joining a wrapped cue's lines. A line that's indented further and has no bars is always taken as more of the cue above, even if it was meant as a cue.
 - Telling whether a script has one paragraph to a line, and that a good script isn't refused.
 - The report's wording, order, summary and numbering of retakes and sentences, undoing the wrapping for display, and that nothing is printed twice.
 
-The tests compare the whole report with a separate model, on generated scripts and sheets that include malformed cues. They also run 3,000 cues against a 3 MB script, which takes about a second. No rule is left to a check at run time.
+The tests compare the whole report with a separate model, on generated scripts and sheets that include malformed cues. They also run 3,000 cues against a 3 MB script, both wrapped and with one paragraph to a line, which takes about a second. No rule is left to a check at run time.
 
 Sentence ends are a judgment, tuned for English. When in doubt it keeps two sentences together, but an abbreviation that it doesn't know, followed by a capital, ends a sentence early. The lists are at the top of src/sentences.stet.
 

@@ -1,4 +1,5 @@
-// Proves that line wrapping and quotation marks never hide a match. None of this is compiled.
+// Proves that line wrapping and quotation marks never hide a match, and where a match may start and
+// end. None of this is compiled.
 part of wording
 
 // A character that the text and the quotation share, and the filler that each has before it.
