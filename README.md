@@ -54,7 +54,7 @@ These are proved for every run that prints its report:
 
 - **No cue is lost.** Each line of the sheet that isn't blank or a comment belongs to one cue, and each cue ends up in one retake or one rejection. The printed report names it by its line number.
 - **A cue is rejected only for a reason that's true of it,** and a well-formed one that the rules can place is accepted.
-- **Each cue in the list is in the right place.** One whose quotation is in the paragraph it names is never moved. A stale one is moved exactly when one passage in the whole script matches, and that match isn't partial. Otherwise it's rejected, and its candidates are all the matches. A match is partial if it starts or ends at an apostrophe between two letters, or at `,` or `.` between two of the digits 0 to 9.
+- **Each cue in the list is in the right place.** One whose quotation is in the paragraph it names is never moved. A stale one is moved exactly when one passage in the whole script matches, and that match isn't partial. Otherwise it's rejected, and its candidates are all the matches. A match is partial if it starts or ends at an apostrophe between two letters of a script that has spaces, or at `,` or `.` between two of the digits 0 to 9.
 - **The search finds every match** for a quotation, in the text of every sentence. No match starts or ends between two letters, except in scripts such as Chinese that wrap anywhere.
 - **No text in the script is skipped,** apart from comments and unseen characters that start a line. Each paragraph is one line, or else each runs to a blank line.
 - **No line that could begin a paragraph is joined to the one above.** A number that starts a line inside a paragraph is always one that no paragraph could have there.
