@@ -48,6 +48,8 @@ A quotation matches whole words within one paragraph, though a hyphen, an apostr
 
 A match is partial if it starts or ends at an apostrophe between two letters, as "She won" does in "She won't", or at a comma or full stop between two digits, as "500 men" does in "1,500 men". A stale cue whose only match is partial is rejected, with that passage as its candidate. Otherwise a partial match counts like any other, so "Niamh" is accepted where its own paragraph has "Niamh's".
 
+A match that stops at a hyphen, wrapped or not, isn't partial, since a hyphen that wrapping put in can't be told from the one in "well-known". So a stale "happy" can be moved to "un-" and "happy" on two lines.
+
 ## What's proved, and what's tested
 
 These are proved for every run that prints its report:

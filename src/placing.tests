@@ -42,6 +42,12 @@ test "a quotation that its own paragraph repeats is accepted only if the retake 
   expect placed(2, "Row") == "repeated [(1, 1), (1, 2)]"
 }
 
+test "a match that stops at a hyphen, wrapped or not, isn't partial" {
+  hyphen = each("-", "-\n")
+  parsed = script.parse("[1] Poor un{hyphen}happy O’{hyphen}Brien.")
+  expect place(parsed, 2, Wording.of(each("Poor un", "happy", "Brien"))) is :moved(_)
+}
+
 type Class = letter | digit | other
 
 table Side   | text: Str  | class: Class {
