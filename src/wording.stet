@@ -100,7 +100,7 @@ spec fn tied_of(chars: [Char]) -> [Bool] {
 }
 
 // Gives one spelling to texts that differ only in case, or in how an accent or ellipsis was typed.
-fn folded(text: Str) -> Text {
+pub fn folded(text: Str) -> Text {
   unicode.nfc(unicode.fold_full(unicode.nfd(text))).replace("…", "...")
 }
 
