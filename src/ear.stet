@@ -12,7 +12,7 @@ fn is_silent(c: Char) -> Bool {
 }
 
 // Takes any accents off a folded letter, if that leaves one from a to z.
-fn unaccented(c: Char) -> Char {
+pub fn unaccented(c: Char) -> Char {
   if Int(c) < 0x80 { return c }
   if unicode.nfd("{c}").chars.first() is some(base) and base is 'a'..='z' { base } else { c }
 }

@@ -1,4 +1,5 @@
 // Reads a script, and finds the passages in it that match a quotation.
+import ./ear
 import ./lines
 import ./sentences
 import ./wording { Wording }
@@ -54,13 +55,33 @@ pub fn Paragraph.new(number: Int, text: Str) -> Paragraph {
   claim result.number == number
   claim result.sentences.flat_map(sentence => sentence.text.bytes) == text.bytes
 
+  Paragraph.of_sentences(number, sentences.split(text))
+}
+
+fn Paragraph.of_sentences(number: Int, texts: [Str]) -> Paragraph {
+  claim result.number == number
+  claim result.sentences.flat_map(sentence => sentence.text.bytes)
+    == texts.flat_map(text => text.bytes)
+  claim result.sentences.size == texts.size
+  claim every index, text in texts { result.sentences[index].text == text }
+
   var whole = Wording.empty(), found = List<Sentence>()
-  for sentence in sentences.split(text) {
+  for sentence in texts {
     whole.add(sentence)
     found.push(Sentence { text: sentence, end: whole.bytes.size })
   }
 
   Paragraph { number, wording: whole, sentences: found }
+}
+
+fn Paragraph.respelled(self) -> Paragraph {
+  texts = @sentences.map(sentence => ear.respelled(sentence.text))
+  Paragraph.of_sentences(@number, texts.map(text => text[..]))
+}
+
+// The same paragraphs and sentences as they're heard, so a Span means the same in both scripts.
+pub fn Script.respelled(self) -> Script {
+  Script { paragraphs: @paragraphs.map(paragraph => paragraph.respelled()) }
 }
 
 pub spec fn Paragraph.is_in_sentence(self, at: Int, index: Int) -> Bool {

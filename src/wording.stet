@@ -189,7 +189,7 @@ fn Wording.has_joints_of(self, quotation: Wording, at: Size) -> Bool {
 }
 
 // Whether `at` is on either side of a mark that ties a word or a number together.
-fn Wording.is_at_tie(self, at: Size) -> Bool {
+pub fn Wording.is_at_tie(self, at: Size) -> Bool {
   if at == @bytes.size { return false }
   @tied[at]
     or (@bytes.decode_char(at) is some((c, size))

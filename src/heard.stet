@@ -1,0 +1,48 @@
+// A script as it's heard, with the way back to the script as it's written.
+import ./ear
+import ./script { Passage, Script }
+import ./wording { Wording }
+
+pub type Heard {
+  pub readonly script: Script,
+  places: List<List<Size>>,  // for each paragraph, what `written_places` returns
+}
+
+// Returns where each byte of the heard wording, and then its end, is in the written one. Respelling
+// only drops characters and takes accents off them, so the rest pair up in order.
+fn written_places(written: Wording, heard: Wording) -> List<Size> {
+  var places = List<Size>(), at = 0
+  while written.bytes.decode_char(at) is some((c, size)) {
+    if heard.bytes.decode_char(places.size) is some((next, next_size))
+        and next == ear.unaccented(c) {
+      places.grow_by(next_size, at)
+    }
+
+    at += size
+  }
+
+  places.push(at)
+  places
+}
+
+pub fn Heard.of(written: Script) -> Heard {
+  respelled = written.respelled()
+  places = List.filled_by(written.paragraphs.size, index => {
+    written_places(written.paragraphs[index].wording, respelled.paragraphs[index].wording)
+  })
+
+  Heard { script: respelled, places }
+}
+
+// Returns where a match by ear starts in the written paragraph's wording.
+pub fn Heard.written_start(self, passage: Passage) -> Size {
+  @places[passage.span.paragraph][passage.start]
+}
+
+// Only the written script still has the marks that tie a word or a number together.
+pub fn Heard.is_partial(self, written: Script, passage: Passage, quotation: Wording) -> Bool {
+  index = passage.span.paragraph
+  text = written.paragraphs[index].wording
+  text.is_at_tie(@written_start(passage))
+    or text.is_at_tie(@places[index][passage.start + quotation.bytes.size])
+}
