@@ -1,4 +1,6 @@
 // Decides which passage a cue means, or that it can't be told.
+part placing_by_ear
+
 import ./script { Passage, Script }
 import ./wording { Wording }
 
@@ -76,6 +78,22 @@ spec fn are_stale_matches(
     and script.has_exactly(passages, quotation, 0, script.paragraphs.size)
 }
 
+// Decides among the matches in the paragraph that a cue names. Returns none if there aren't any.
+fn choose(take here: List<Passage>) -> Placement? {
+  first = try here.first()
+  is_one_retake = here.all(passage => passage.span == first.span)
+  if is_one_retake { :in_place(first) } else { :refused(:repeated(here)) }
+}
+
+// Returns none if the cue is stale.
+fn place_in_paragraph(script: Script, number: Int, quotation: Wording) -> Placement? {
+  choose(script.passages_in(try script.find_paragraph(number), quotation))
+}
+
+fn move_to(only: Passage, is_partial: Bool) -> Placement {
+  if is_partial { :refused(:partial(only)) } else { :moved(only) }
+}
+
 // Places a cue that names paragraph `number`. It's also stale if there's no such paragraph.
 pub fn place(script: Script, number: Int, quotation: Wording) -> Placement {
   claim result.is_right(script, number, quotation)
@@ -106,19 +124,12 @@ pub fn place(script: Script, number: Int, quotation: Wording) -> Placement {
     }
   }
 
-  if script.find_paragraph(number) is some(index) {
-    here = script.passages_in(index, quotation)
-    if here.first() is some(first) {
-      is_one_retake = here.all(passage => passage.span == first.span)
-      return if is_one_retake { :in_place(first) } else { :refused(:repeated(here)) }
-    }
-  }
+  if place_in_paragraph(script, number, quotation) is some(placement) { return placement }
 
   candidates = script.passages(quotation)
   match candidates {
     [] => :refused(:not_found)
-    [only] if script.is_partial(only, quotation) => :refused(:partial(only))
-    [only] => :moved(only)
+    [only] => move_to(only, script.is_partial(only, quotation))
     else => :refused(:ambiguous(candidates))
   }
 }

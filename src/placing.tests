@@ -8,8 +8,8 @@ const story = """
   """
 
 // Says how the cue was placed, with each passage as (paragraph index, first sentence index).
-fn placed(number: Int, quotation: Str) -> Text {
-  (name, passages) = match place(script.parse(story), number, Wording.of(quotation)) {
+fn described(placement: Placement) -> Text {
+  (name, passages) = match placement {
     :in_place(passage) => ("in place", [passage].list())
     :moved(passage) => ("moved", [passage].list())
     :refused(:repeated(candidates)) => ("repeated", candidates)
@@ -19,6 +19,10 @@ fn placed(number: Int, quotation: Str) -> Text {
   }
 
   "{name} {passages.map(passage => (passage.span.paragraph, passage.span.first))}"
+}
+
+fn placed(number: Int, quotation: Str) -> Text {
+  described(place(script.parse(story), number, Wording.of(quotation)))
 }
 
 test "a cue stays in its paragraph, even if others match too" {
@@ -93,4 +97,48 @@ test "a stale cue moves to its only match, unless that cuts a word or a number i
   }
 
   expect place(parsed, 2, Wording.of("{a}{mark}{b}")) is :moved(_)
+}
+
+const dialogue = """
+  [1] Yes, sir. No, sir, no, sir. No sir could. Come in, Tom. Come, in Tom goes.
+
+  [2] A yes sir man. Stop, thief! The café was shut. Anna, dear, won’t go?
+
+  [3] They played stop thief.
+  """
+
+fn placed_by_ear(number: Int, quotation: Str) -> Text {
+  written = script.parse(dialogue)
+  finding = place_by_ear(written, Heard.of(written), number, quotation)
+  described(finding.placement) + if finding.is_by_ear { " by ear" } else { "" }
+}
+
+test "by ear, an exact match in the named paragraph comes first" {
+  expect placed_by_ear(1, "no sir") == "in place [(0, 2)]"
+  expect placed_by_ear(1, ", sir.") == "repeated [(0, 0), (0, 1)]"
+}
+
+test "a match by ear in the named paragraph comes before an exact one elsewhere" {
+  expect placed_by_ear(1, "yes sir") == "in place [(0, 0)] by ear"
+  expect placed_by_ear(1, "come in tom") == "repeated [(0, 3), (0, 4)] by ear"
+  expect placed_by_ear(2, "dear won") == "in place [(1, 3)] by ear"
+}
+
+test "a stale cue moves to its only match by ear, unless that's partial" {
+  expect placed_by_ear(each(1, 9), "the cafe") == "moved [(1, 2)] by ear"
+  expect placed_by_ear(1, "dear won") == "partial [(1, 3)] by ear"
+  expect placed_by_ear(1, "stop thief") == "ambiguous [(1, 1), (2, 0)] by ear"
+  expect placed_by_ear(1, "the moon") == "not found [] by ear"
+}
+
+test "if that match is exact, it keeps the marks at its ends" {
+  expect placed_by_ear(1, "! The café") == "moved [(1, 1)]"
+  expect placed_by_ear(1, "! The cafe") == "moved [(1, 2)] by ear"
+  expect placed_by_ear(1, "dear, won") == "partial [(1, 3)]"
+}
+
+test "a quotation with nothing but marks is only matched exactly" {
+  expect placed_by_ear(2, "?") == "in place [(1, 3)]"
+  expect placed_by_ear(1, "?") == "moved [(1, 3)]"
+  expect placed_by_ear(1, ";") == "not found []"
 }
