@@ -1,15 +1,18 @@
 // Turns a sheet's entries into retakes in reading order, and rejections.
-import ./placing { Placement }
+import ./heard { Heard }
+import ./placing { Finding, Placement }
 import ./script { Passage, Script, Span }
 import ./sheet { Cue, Entry }
 import ./wording { Wording }
 
-pub data EditList { retakes: List<Retake>, rejections: List<Rejection> }
+// `is_by_ear` says whether cues could be matched by ear, even if none was.
+pub data EditList { retakes: List<Retake>, rejections: List<Rejection>, is_by_ear: Bool }
 
 // Sentences to record in one go, with all the cues that quote from them.
 pub data Retake { span: Span, edits: List<Edit> }
 
-pub data Edit { cue: Cue, passage: Passage, is_moved: Bool }
+// `place` is where the passage starts in the written paragraph, however it was found.
+pub data Edit { cue: Cue, passage: Passage, place: Size, is_moved: Bool, is_by_ear: Bool }
 
 pub data Rejection { entry: Entry, reason: Reason }
 pub type Reason = malformed(sheet.Fault) | unplaced(Cue, placing.Refusal)
@@ -66,17 +69,32 @@ pub spec fn Reason.is_right(self, script: Script, entry: Entry) -> Bool {
 
 type Outcome = accepted(Edit) | rejected(Reason)
 
-fn judge(script: Script, entry: Entry) -> Outcome {
+fn find(script: Script, heard: Heard?, cue: Cue) -> Finding {
+  match heard {
+    some(by_ear) => placing.place_by_ear(script, by_ear, cue.paragraph, cue.quotation)
+    none => Finding.exact(placing.place(script, cue.paragraph, Wording.of(cue.quotation)))
+  }
+}
+
+fn judge(script: Script, heard: Heard?, entry: Entry) -> Outcome {
   claim if result is :accepted(accepted) { accepted.cue.line == entry.line }
-  claim match result {
+  claim heard is not none or match result {
     :accepted(accepted) => accepted.is_right(script, entry)
     :rejected(reason) => reason.is_right(script, entry)
   }
 
   cue = entry.parse() catch fault { return :rejected(:malformed(fault)) }
-  match placing.place(script, cue.paragraph, Wording.of(cue.quotation)) {
-    :in_place(passage) => :accepted(Edit { cue, passage, is_moved: false })
-    :moved(passage) => :accepted(Edit { cue, passage, is_moved: true })
+  Finding { placement, is_by_ear } = find(script, heard, cue)
+  match placement {
+    :in_place(passage) | :moved(passage) => {
+      place = if is_by_ear and heard is some(by_ear) {
+        by_ear.written_start(passage)
+      } else {
+        passage.start
+      }
+
+      :accepted(Edit { cue, passage, place, is_moved: placement is :moved(_), is_by_ear })
+    }
     :refused(refusal) => :rejected(:unplaced(cue, refusal))
   }
 }
@@ -104,7 +122,7 @@ fn combine(edits: [Edit]) -> List<Retake> {
   claim every retake in result { retake.has_no_other_sentences() }
 
   in_order = edits.sorted_by(each => {
-    (each.passage.span.paragraph, each.passage.span.first, each.passage.start)
+    (each.passage.span.paragraph, each.passage.span.first, each.place)
   })
 
   var retakes = List<Retake>()
@@ -134,7 +152,8 @@ fn combine(edits: [Edit]) -> List<Retake> {
   retakes
 }
 
-pub fn build(script: Script, entries: [Entry]) -> EditList {
+// With `heard`, which is the script as it's heard, cues are also matched by ear.
+pub fn build(script: Script, entries: [Entry], heard: Heard? = none) -> EditList {
   // No cue is lost, repeated or invented.
   claim every line: Int {
     all_edits(result.retakes).count(each => each.cue.line == line)
@@ -149,12 +168,12 @@ pub fn build(script: Script, entries: [Entry]) -> EditList {
   }
 
   // A cue in the list is one from the sheet, and is where the rules put it.
-  claim every each in all_edits(result.retakes) {
+  claim heard is not none or every each in all_edits(result.retakes) {
     any entry in entries { each.is_right(script, entry) }
   }
 
   // A cue is only rejected for a reason that's true of it.
-  claim every rejection in result.rejections {
+  claim heard is not none or every rejection in result.rejections {
     entries.has(rejection.entry) and rejection.reason.is_right(script, rejection.entry)
   }
 
@@ -169,11 +188,11 @@ pub fn build(script: Script, entries: [Entry]) -> EditList {
         or any rejection in rejections { rejection.entry.line == done.line }
     }
 
-    match judge(script, entry) {
+    match judge(script, heard, entry) {
       :accepted(accepted) => edits.push(accepted)
       :rejected(reason) => rejections.push(Rejection { entry, reason })
     }
   }
 
-  EditList { retakes: combine(edits), rejections }
+  EditList { retakes: combine(edits), rejections, is_by_ear: heard is not none }
 }

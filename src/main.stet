@@ -1,19 +1,21 @@
-// pickups SHEET SCRIPT
+// pickups [--by-ear] SHEET SCRIPT
 //
 // Reads the two files, and prints the report. The other modules use no ports.
 import cli
 import io
 import system
 import ./edit_list
+import ./heard { Heard }
 import ./report
-import ./script
+import ./script { Script }
 import ./sheet
 
 // Reads a pickup sheet against a script, and prints the sentences to retake in reading order.
 // Exits with 1 if any cue was rejected.
 data Options {
-  sheet: cli.File,   // the cues, each written as: 12 | the words quoted | the correction
+  sheet: cli.File,  // the cues, each written as: 12 | the words quoted | the correction
   script: cli.File,  // the paragraphs, each starting with its number, as in: [12] It rained.
+  by_ear: Bool,  // use when cues were typed as heard, without the script's punctuation or accents
 }
 
 Options is cli.Cli { sheet as "SHEET", script as "SCRIPT" }
@@ -31,6 +33,11 @@ fn read_file(file: cli.File) -> List<u8> {
   io.read(file.path()) catch e { fail Failure { status: :bad_input, message: "{e}" } }
 }
 
+// Only `--by-ear` pays for reading the script a second way.
+fn heard_if_asked(options: Options, written: Script) -> Heard? {
+  if options.by_ear { Heard.of(written) } else { none }
+}
+
 fn run(options: Options) -> Status {
   // What's printed is the report on the two files, and nothing else.
   claim if succeeds {
@@ -42,7 +49,11 @@ fn run(options: Options) -> Status {
           and io.printed()
             == report.render(
               read_script,
-              edit_list.build(read_script, sheet.entries(sheet_bytes)),
+              edit_list.build(
+                read_script,
+                sheet.entries(sheet_bytes),
+                heard_if_asked(options, read_script),
+              ),
             ).bytes
       }
     }
@@ -65,7 +76,7 @@ fn run(options: Options) -> Status {
     fail Failure { status: :bad_input, message }
   }
 
-  list = edit_list.build(parsed, entries)
+  list = edit_list.build(parsed, entries, heard_if_asked(options, parsed))
   io.with_stdout(print => print(report.render(parsed, list))) catch e {
     fail Failure { status: :output_lost, message: "the output is incomplete: {e.text()}" }
   }

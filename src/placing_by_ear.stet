@@ -7,7 +7,10 @@ import ./heard { Heard }
 // If `is_by_ear`, no exact match was used, and the passages are those of the script as it's heard.
 pub data Finding { placement: Placement, is_by_ear: Bool }
 
-fn Finding.exact(take placement: Placement) -> Finding { Finding { placement, is_by_ear: false } }
+pub fn Finding.exact(take placement: Placement) -> Finding {
+  Finding { placement, is_by_ear: false }
+}
+
 fn Finding.by_ear(take placement: Placement) -> Finding { Finding { placement, is_by_ear: true } }
 
 // Uses the first step that finds anything. `heard` is `script` as it's heard.

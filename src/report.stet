@@ -67,15 +67,25 @@ fn joined(parts: [Text]) -> Text {
 }
 
 fn edit_text(each: Edit) -> Text {
-  claim result.starts_with(
-    if each.is_moved { "  Line {each.cue.line} (moved from " } else { "  Line {each.cue.line}: " }
-  )
+  claim result.starts_with(match (each.is_moved, each.is_by_ear) {
+    (false, false) => "  Line {each.cue.line}: "
+    (false, true) => "  Line {each.cue.line} (by ear): "
+    (true, false) => "  Line {each.cue.line} (moved from paragraph {each.cue.paragraph}): "
+    (true, true) => "  Line {each.cue.line} (moved from paragraph {each.cue.paragraph}, by ear): "
+  })
+
   claim lists_line(result, each.cue.line)
   claim result.ends_with("{one_line(each.cue.correction)}\n")
 
   cue = each.cue
-  moved = if each.is_moved { " (moved from paragraph {cue.paragraph})" } else { "" }
-  "  Line {cue.line}{moved}: {one_line(cue.quotation)}\n    Fix: {one_line(cue.correction)}\n"
+  note = match (each.is_moved, each.is_by_ear) {
+    (false, false) => ""
+    (false, true) => " (by ear)"
+    (true, false) => " (moved from paragraph {cue.paragraph})"
+    (true, true) => " (moved from paragraph {cue.paragraph}, by ear)"
+  }
+
+  "  Line {cue.line}{note}: {one_line(cue.quotation)}\n    Fix: {one_line(cue.correction)}\n"
 }
 
 fn retake_text(script: Script, number: Int, retake: Retake) -> Text {
@@ -129,16 +139,20 @@ fn rejection_text(script: Script, rejection: Rejection) -> Text {
 fn summary(list: EditList) -> Text {
   accepted = list.retakes.sum(retake => retake.edits.size)
   moved = list.retakes.sum(retake => retake.edits.count(each => each.is_moved))
+  marked = list.retakes.sum(retake => retake.edits.count(each => each.is_by_ear))
+  by_ear = if list.is_by_ear { ", {marked.with_commas()} by ear" } else { "" }
   rejected = list.rejections.size
   cues = (accepted + rejected).with_noun("cue", "cues")
   retakes = list.retakes.size.with_noun("retake", "retakes")
-  "{cues}: {accepted.with_commas()} accepted ({moved.with_commas()} moved) in {retakes}, "
+  "{cues}: {accepted.with_commas()} accepted ({moved.with_commas()} moved{by_ear}) in {retakes}, "
     + "{rejected.with_commas()} rejected\n"
 }
 
 // The report has an edit for the cue that starts on this line of the sheet.
 pub spec fn lists_line(report: [u8], line: Int) -> Bool {
-  report.contains("  Line {line}: ") or report.contains("  Line {line} (moved from ")
+  report.contains("  Line {line}: ")
+    or report.contains("  Line {line} (moved from ")
+    or report.contains("  Line {line} (by ear): ")
 }
 
 pub spec fn rejects_line(report: [u8], line: Int) -> Bool {

@@ -1,0 +1,191 @@
+// Runs the real main with and without --by-ear, on a simulated machine.
+import server/scenarios { CommandResult, run_command }
+import ./main
+
+fn expect_run(options: Str, cues: Str, script: Str, expected: CommandResult) {
+  files = [("sheet", cues.bytes), ("script", script.bytes)]
+  scenarios.run(main.main, autostart: false, files: files, () => {
+    expect run_command("{options}sheet script") == expected
+  })
+}
+
+test "cues that were quoted by ear are placed, and marked" with scenarios {
+  script = """
+    [1] “Yes, sir,” said Dr. Okonkwo. “I don’t think the _Marguerite_ will
+    sail.”
+
+    [2] The glass had fallen; the café was shut. He went below.
+
+    [3] He was a yes sir kind of man.
+    """
+
+  cues = """
+    1 | yes sir | too clipped
+    1 | Dr Okonkwo | say "oh-KON-kwoh"
+    1 | I dont think the Marguerite will sail | noise
+    2 | ...went below... | popped
+    1 | the cafe was shut | stress
+    """
+
+  stdout = """
+    Retake 1: Paragraph 1, sentence 1
+      Read: “Yes, sir,” said Dr. Okonkwo.
+      Line 1 (by ear): yes sir
+        Fix: too clipped
+      Line 2 (by ear): Dr Okonkwo
+        Fix: say "oh-KON-kwoh"
+
+    Retake 2: Paragraph 1, sentence 2
+      Read: “I don’t think the _Marguerite_ will sail.”
+      Line 3 (by ear): I dont think the Marguerite will sail
+        Fix: noise
+
+    Retake 3: Paragraph 2, sentence 1
+      Read: The glass had fallen; the café was shut.
+      Line 5 (moved from paragraph 1, by ear): the cafe was shut
+        Fix: stress
+
+    Retake 4: Paragraph 2, sentence 2
+      Read: He went below.
+      Line 4 (by ear): ...went below...
+        Fix: popped
+
+    5 cues: 5 accepted (1 moved, 5 by ear) in 4 retakes, 0 rejected
+
+    """
+
+  expect_run("--by-ear ", cues, script, CommandResult { stdout })
+}
+
+test "without the option they aren't" with scenarios {
+  script = """
+    [1] “Yes, sir,” said Dr. Okonkwo. “I don’t think the _Marguerite_ will
+    sail.”
+
+    [2] The glass had fallen; the café was shut. He went below.
+
+    [3] He was a yes sir kind of man.
+    """
+
+  cues = """
+    1 | yes sir | too clipped
+    1 | Dr Okonkwo | say "oh-KON-kwoh"
+    1 | I dont think the Marguerite will sail | noise
+    2 | ...went below... | popped
+    1 | the cafe was shut | stress
+    """
+
+  stdout = """
+    Retake 1: Paragraph 3, sentence 1
+      Read: He was a yes sir kind of man.
+      Line 1 (moved from paragraph 1): yes sir
+        Fix: too clipped
+
+    Rejected line 2: the quotation isn't in paragraph 1, and no other passage matches
+      Cue: 1 | Dr Okonkwo | say "oh-KON-kwoh"
+
+    Rejected line 3: the quotation isn't in paragraph 1, and no other passage matches
+      Cue: 1 | I dont think the Marguerite will sail | noise
+
+    Rejected line 4: the quotation isn't in paragraph 2, and no other passage matches
+      Cue: 2 | ...went below... | popped
+
+    Rejected line 5: the quotation isn't in paragraph 1, and no other passage matches
+      Cue: 1 | the cafe was shut | stress
+
+    5 cues: 1 accepted (1 moved) in 1 retake, 4 rejected
+
+    """
+
+  expect_run("", cues, script, CommandResult { exit_code: 1, stdout })
+}
+
+test "an exact match comes first, and matches by ear have to need the same retake" with scenarios {
+  script = """
+    [1] Well, we’ll see. No, sir, I can’t. No sir could say it. Go, go on, go, go on!
+
+    [2] Come in, Tom. Come, in Tom goes.
+    """
+
+  cues = """
+    1 | no sir | too loud
+    1 | well see | clipped
+    1 | go go on | pace
+    2 | come in tom | noise
+    1 | I cant no sir could | breath
+    """
+
+  stdout = """
+    Retake 1: Paragraph 1, sentence 1
+      Read: Well, we’ll see.
+      Line 2 (by ear): well see
+        Fix: clipped
+
+    Retake 2: Paragraph 1, sentences 2-3
+      Read: No, sir, I can’t. No sir could say it.
+      Line 5 (by ear): I cant no sir could
+        Fix: breath
+      Line 1: no sir
+        Fix: too loud
+
+    Retake 3: Paragraph 1, sentence 4
+      Read: Go, go on, go, go on!
+      Line 3 (by ear): go go on
+        Fix: pace
+
+    Rejected line 4: the quotation appears 2 times in paragraph 2, so quote more of it
+      Cue: 2 | come in tom | noise
+      Paragraph 2, sentence 1: Come in, Tom.
+      Paragraph 2, sentence 2: Come, in Tom goes.
+
+    5 cues: 4 accepted (0 moved, 3 by ear) in 3 retakes, 1 rejected
+
+    """
+
+  expect_run("--by-ear ", cues, script, CommandResult { exit_code: 1, stdout })
+}
+
+test "a stale cue moves only if one passage matches by ear, and that isn't partial" with scenarios {
+  script = """
+    [1] It rained.
+
+    [2] Stop, thief, he cried. We can’t, sir.
+
+    [3] They played stop thief all day. Anna, my dear, won’t go.
+
+    [4] The bell rang twice.
+    """
+
+  cues = """
+    1 | stop thief | louder
+    1 | Anna my dear won | noise
+    9 | we cant sir | clipped
+    1 | the bell rang | popped
+    """
+
+  stdout = """
+    Retake 1: Paragraph 2, sentence 2
+      Read: We can’t, sir.
+      Line 3 (moved from paragraph 9, by ear): we cant sir
+        Fix: clipped
+
+    Retake 2: Paragraph 4, sentence 1
+      Read: The bell rang twice.
+      Line 4 (moved from paragraph 1): the bell rang
+        Fix: popped
+
+    Rejected line 1: the quotation isn't in paragraph 1, and 2 other passages match
+      Cue: 1 | stop thief | louder
+      Paragraph 2, sentence 1: Stop, thief, he cried.
+      Paragraph 3, sentence 1: They played stop thief all day.
+
+    Rejected line 2: the quotation isn't in paragraph 1, and the only match is part of a longer word or number
+      Cue: 1 | Anna my dear won | noise
+      Paragraph 3, sentence 2: Anna, my dear, won’t go.
+
+    4 cues: 2 accepted (2 moved, 1 by ear) in 2 retakes, 2 rejected
+
+    """
+
+  expect_run("--by-ear ", cues, script, CommandResult { exit_code: 1, stdout })
+}
