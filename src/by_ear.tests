@@ -189,3 +189,42 @@ test "a stale cue moves only if one passage matches by ear, and that isn't parti
 
   expect_run("--by-ear ", cues, script, CommandResult { exit_code: 1, stdout })
 }
+
+test "cues of all kinds share a retake, in the order of their places and then of the sheet"
+    with scenarios {
+  script = """
+    [1] Oh, no, said Zoë, and the well-
+    worn door shut. Nobody came.
+    """
+
+  cues = """
+    1 | door shut nobody | breath
+    1 | said Zoe | say "ZOH-ee"
+    1 | and the well-worn | slurred
+    1 | oh ... door | pace
+    1 | Oh, no | flat
+    1 | oh no said | noise
+    """
+
+  stdout = """
+    Retake 1: Paragraph 1, sentences 1-2
+      Read: Oh, no, said Zoë, and the well-worn door shut. Nobody came.
+      Line 4 (by ear): oh ... door
+        Fix: pace
+      Line 5: Oh, no
+        Fix: flat
+      Line 6 (by ear): oh no said
+        Fix: noise
+      Line 2 (by ear): said Zoe
+        Fix: say "ZOH-ee"
+      Line 3: and the well-worn
+        Fix: slurred
+      Line 1 (by ear): door shut nobody
+        Fix: breath
+
+    6 cues: 6 accepted (0 moved, 4 by ear) in 1 retake, 0 rejected
+
+    """
+
+  expect_run("--by-ear ", cues, script, CommandResult { stdout })
+}

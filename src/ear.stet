@@ -43,3 +43,9 @@ pub fn respelled(text: Str) -> Text {
 }
 
 pub fn wording_of(text: Str) -> Wording { Wording.of(respelled(text)) }
+
+// Divides a quotation where dots may stand for words that were left out.
+pub fn pieces_of(quotation: Str) -> List<Wording> {
+  dotted = quotation.replace("…", "...")
+  dotted.split_text("...").map(wording_of).filter(piece => not piece.is_empty())
+}

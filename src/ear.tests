@@ -84,3 +84,8 @@ test "every exact match is one by ear" (before: List<u8>, quoted: List<u8>, afte
     expect count(text, quotation) >= Wording.of(text).find_all(Wording.of(quotation)).size
   }
 }
+
+test "dots divide a quotation, and a piece with no words is dropped" {
+  expect pieces_of("...a b….c ... (!) … & . . . d...").map(piece => piece.bytes.utf8_lossy())
+    == ["ab", "c", "&d"]
+}

@@ -142,3 +142,24 @@ test "a quotation with nothing but marks is only matched exactly" {
   expect placed_by_ear(1, "?") == "moved [(1, 3)]"
   expect placed_by_ear(1, ";") == "not found []"
 }
+
+test "dots may stand for words that were left out of one sentence" {
+  expect placed_by_ear(2, each("A ... man", "…yes…man…", "a.... sir")) == "in place [(1, 0)] by ear"
+  expect placed_by_ear(1, "sir ... sir ...") == "in place [(0, 1)] by ear"
+  expect placed_by_ear(1, "come ... tom") == "repeated [(0, 3), (0, 4)] by ear"
+  expect placed_by_ear(2, each("man ... yes", "yes ... thief", "man ... man"))
+    == "not found [] by ear"
+}
+
+test "but only if they can't be read as marks, and never in a stale cue" {
+  expect placed_by_ear(1, "come ... in tom goes") == "in place [(0, 4)] by ear"
+  expect placed_by_ear(1, "could ... come") == "in place [(0, 2)] by ear"
+  expect placed_by_ear(1, "they ... thief") == "not found [] by ear"
+  expect placed_by_ear(1, "they ... played") == "moved [(2, 0)] by ear"
+}
+
+test "a cue that fits its paragraph with words left out isn't moved, even to an exact match" {
+  written = script.parse("[1] Wait for me now.\n[2] Wait... now.")
+  expect described(place_by_ear(written, Heard.of(written), 1, "Wait... now").placement)
+    == "in place [(0, 0)]"
+}

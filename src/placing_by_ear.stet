@@ -21,7 +21,16 @@ pub fn place_by_ear(script: Script, heard: Heard, number: Int, quotation: Str) -
   if place_in_paragraph(script, number, exact) is some(found) { return Finding.exact(found) }
   if place_in_paragraph(heard.script, number, sound) is some(found) { return Finding.by_ear(found) }
 
+  pieces = ear.pieces_of(quotation)
+  if place_pieces(heard.script, number, pieces) is some(found) { return Finding.by_ear(found) }
+
   place_stale_by_ear(script, heard, exact, sound)
+}
+
+// Places a quotation that leaves words out, which is only looked for in the paragraph it names.
+fn place_pieces(script: Script, number: Int, pieces: [Wording]) -> Placement? {
+  if pieces.size < 2 { return none }
+  choose(script.sentences_holding(try script.find_paragraph(number), pieces))
 }
 
 fn place_stale_by_ear(script: Script, heard: Heard, exact: Wording, sound: Wording) -> Finding {

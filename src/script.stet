@@ -158,6 +158,21 @@ pub fn Script.passages(self, quotation: Wording) -> List<Passage> {
   passages
 }
 
+// Returns a passage for each of the paragraph's sentences that holds all the pieces.
+pub fn Script.sentences_holding(self, index: Size, pieces: [Wording]) -> List<Passage> {
+  paragraph = @paragraphs[index]
+  var passages = List<Passage>(), from = 0
+  for at, sentence in paragraph.sentences {
+    if paragraph.wording.find_pieces(pieces, from, sentence.end) is some(start) {
+      passages.push(Passage { span: Span { paragraph: index, first: at, last: at }, start })
+    }
+
+    from = sentence.end
+  }
+
+  passages
+}
+
 pub fn Script.is_partial(self, passage: Passage, quotation: Wording) -> Bool {
   @paragraphs[passage.span.paragraph].wording.is_partial_at(quotation, passage.start)
 }

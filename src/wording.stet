@@ -222,3 +222,28 @@ pub fn Wording.find_all(self, quotation: Wording) -> List<Size> {
 
   starts
 }
+
+// Returns where the first match that's wholly in `from..to` starts.
+fn Wording.find_first(self, quotation: Wording, from: Size, to: Size) -> Size? {
+  if quotation.is_empty() { return none }
+
+  var next = from
+  while @bytes[next..to].find_bytes(quotation.bytes) is some(offset) {
+    at = next + offset
+    if @has_joints_of(quotation, at) { return at }
+    next = at + 1
+  }
+
+  none
+}
+
+// If `from..to` holds all the pieces, in order and without overlap, returns the first one's
+// earliest place. Taking each as early as it comes leaves the most room for the rest.
+pub fn Wording.find_pieces(self, pieces: [Wording], from: Size, to: Size) -> Size? {
+  first = try pieces.first()
+  start = try @find_first(first, from, to)
+  var next = start + first.bytes.size
+  for piece in pieces[1..] { next = (try @find_first(piece, next, to)) + piece.bytes.size }
+
+  start
+}

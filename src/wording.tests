@@ -170,3 +170,12 @@ test "a line break that the report closes up doesn't hide a match either" {
     }
   }
 }
+
+test "pieces are found as whole words, in order and without overlap" {
+  text = Wording.of("ab a b c a b")
+  expect text.find_pieces(["a", "b", "a b"].map(Wording.of), 0, 7) == 2
+  expect text.find_pieces(["a", "b"].map(Wording.of), 3, 7) == 5
+  expect text.find_pieces(["a", "a b"].map(Wording.of), 0, 6) is none
+  expect text.find_pieces(["b c", "c a"].map(Wording.of), 0, 7) is none
+  expect text.find_pieces(["c", "ab"].map(Wording.of), 0, 7) is none
+}
