@@ -228,3 +228,158 @@ test "cues of all kinds share a retake, in the order of their places and then of
 
   expect_run("--by-ear ", cues, script, CommandResult { stdout })
 }
+
+test "marks inside a word may or may not divide it, but symbols and spaces still count"
+    with scenarios {
+  script = """
+    [1] They had 1,500 men from the U.S.A. in the camp. It lay 3.5 miles off. The fare was $4 (or so) a head.
+
+    [2] It was a part of its charm.
+    """
+
+  cues = """
+    1 | 1500 men | say "fifteen hundred"
+    1 | from the USA | slurred
+    1 | 35 miles | noise
+    1 | $4 or so a head | pace
+    1 | was 4 or so | pace
+    2 | of it's charm | popped
+    2 | was apart | clipped
+    """
+
+  stdout = """
+    Retake 1: Paragraph 1, sentence 1
+      Read: They had 1,500 men from the U.S.A. in the camp.
+      Line 1 (by ear): 1500 men
+        Fix: say "fifteen hundred"
+      Line 2 (by ear): from the USA
+        Fix: slurred
+
+    Retake 2: Paragraph 1, sentence 3
+      Read: The fare was $4 (or so) a head.
+      Line 4 (by ear): $4 or so a head
+        Fix: pace
+
+    Retake 3: Paragraph 2, sentence 1
+      Read: It was a part of its charm.
+      Line 6 (by ear): of it's charm
+        Fix: popped
+
+    Rejected line 3: the quotation isn't in paragraph 1, and no other passage matches
+      Cue: 1 | 35 miles | noise
+      Paragraph 1 reads: They had 1,500 men from the U.S.A. in the camp. It lay 3.5 miles off. The fare was $4 (or so) a head.
+
+    Rejected line 5: the quotation isn't in paragraph 1, and no other passage matches
+      Cue: 1 | was 4 or so | pace
+      Paragraph 1 reads: They had 1,500 men from the U.S.A. in the camp. It lay 3.5 miles off. The fare was $4 (or so) a head.
+
+    Rejected line 7: the quotation isn't in paragraph 2, and no other passage matches
+      Cue: 2 | was apart | clipped
+      Paragraph 2 reads: It was a part of its charm.
+
+    7 cues: 4 accepted (0 moved, 4 by ear) in 3 retakes, 3 rejected
+
+    """
+
+  expect_run("--by-ear ", cues, script, CommandResult { exit_code: 1, stdout })
+}
+
+test "dots stand for words left out of one sentence, in the named paragraph only" with scenarios {
+  script = """
+    [1] It was a queer, cold, unfriendly sort of evening. The tide ran out, and the boats lay over. The tide turned, and the boats rose.
+
+    [2] Nobody slept at all that night.
+    """
+
+  cues = """
+    1 | It was a queer ... sort of evening | pace
+    1 | the tide … the boats | noise
+    1 | ...tide...boats...rose | popped
+    1 | evening ... queer | x
+    1 | nobody ... that night | slurred
+    2 | slept ... slept | x
+    """
+
+  stdout = """
+    Retake 1: Paragraph 1, sentence 1
+      Read: It was a queer, cold, unfriendly sort of evening.
+      Line 1 (by ear): It was a queer ... sort of evening
+        Fix: pace
+
+    Retake 2: Paragraph 1, sentence 3
+      Read: The tide turned, and the boats rose.
+      Line 3 (by ear): ...tide...boats...rose
+        Fix: popped
+
+    Rejected line 2: the quotation appears 2 times in paragraph 1, so quote more of it
+      Cue: 1 | the tide … the boats | noise
+      Paragraph 1, sentence 2: The tide ran out, and the boats lay over.
+      Paragraph 1, sentence 3: The tide turned, and the boats rose.
+
+    Rejected line 4: the quotation isn't in paragraph 1, and no other passage matches
+      Cue: 1 | evening ... queer | x
+      Paragraph 1 reads: It was a queer, cold, unfriendly sort of evening. The tide ran out, and the boats lay over. The tide turned, and the boats rose.
+
+    Rejected line 5: the quotation isn't in paragraph 1, and no other passage matches
+      Cue: 1 | nobody ... that night | slurred
+      Paragraph 1 reads: It was a queer, cold, unfriendly sort of evening. The tide ran out, and the boats lay over. The tide turned, and the boats rose.
+
+    Rejected line 6: the quotation isn't in paragraph 2, and no other passage matches
+      Cue: 2 | slept ... slept | x
+      Paragraph 2 reads: Nobody slept at all that night.
+
+    6 cues: 2 accepted (0 moved, 2 by ear) in 2 retakes, 4 rejected
+
+    """
+
+  expect_run("--by-ear ", cues, script, CommandResult { exit_code: 1, stdout })
+}
+
+test "when nothing matches, the named paragraph is shown if it exists and has text" with scenarios {
+  script = """
+    [1] Her boat lay in the lee
+    of Inishmore. Was it safe?
+
+    [2]
+
+    [3] Nobody knew.
+    """
+
+  cues = """
+    1 | in the lea of Inishmore | say "IN-ish-more"
+    2 | the lea | noise
+    7 | the lea | noise
+    1 | ? | rising tone
+    3 | ! | too loud
+    1 the lee, noise
+    """
+
+  stdout = """
+    Retake 1: Paragraph 1, sentence 2
+      Read: Was it safe?
+      Line 4: ?
+        Fix: rising tone
+
+    Rejected line 1: the quotation isn't in paragraph 1, and no other passage matches
+      Cue: 1 | in the lea of Inishmore | say "IN-ish-more"
+      Paragraph 1 reads: Her boat lay in the lee of Inishmore. Was it safe?
+
+    Rejected line 2: the quotation isn't in paragraph 2, and no other passage matches
+      Cue: 2 | the lea | noise
+
+    Rejected line 3: the script has no paragraph 7, and no other passage matches
+      Cue: 7 | the lea | noise
+
+    Rejected line 5: the quotation isn't in paragraph 3, and no other passage matches
+      Cue: 3 | ! | too loud
+      Paragraph 3 reads: Nobody knew.
+
+    Rejected line 6: expected PARAGRAPH | QUOTATION | CORRECTION (indent a line to continue a cue)
+      Cue: 1 the lee, noise
+
+    6 cues: 1 accepted (0 moved, 0 by ear) in 1 retake, 5 rejected
+
+    """
+
+  expect_run("--by-ear ", cues, script, CommandResult { exit_code: 1, stdout })
+}

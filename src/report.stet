@@ -107,7 +107,13 @@ fn candidate_text(script: Script, span: Span, matches: Int) -> Text {
   "  {location(script, span)}{count}: {one_line(script.text_of(span))}\n"
 }
 
-fn rejection_text(script: Script, rejection: Rejection) -> Text {
+// Returns none if there's no such paragraph, or it has no text.
+fn paragraph_text(script: Script, number: Int) -> Text? {
+  text = one_line(script.paragraphs[try script.find_paragraph(number)].text())
+  if text.is_empty() { none } else { "  Paragraph {number} reads: {text}\n" }
+}
+
+fn rejection_text(script: Script, rejection: Rejection, is_by_ear: Bool) -> Text {
   claim rejects_line(result, rejection.entry.line)
   claim result.contains(
     "Rejected line {rejection.entry.line}: {explain(script, rejection.reason)}\n"
@@ -122,6 +128,10 @@ fn rejection_text(script: Script, rejection: Rejection) -> Text {
     }
   }
 
+  claim if is_by_ear and rejection.reason is :unplaced(cue, :not_found) {
+    if paragraph_text(script, cue.paragraph) is some(text) { result.contains(text) }
+  }
+
   var lines: List<Text> = [
     "Rejected line {rejection.entry.line}: {explain(script, rejection.reason)}\n",
     "  Cue: {one_line(rejection.entry.text())}\n",
@@ -131,6 +141,10 @@ fn rejection_text(script: Script, rejection: Rejection) -> Text {
     candidates = refusal.candidates()
     runs = candidates.chunks_by(passage => passage.span)
     lines += runs.map(same => candidate_text(script, same[0].span, same.size))
+  }
+
+  if is_by_ear and rejection.reason is :unplaced(cue, :not_found) {
+    if paragraph_text(script, cue.paragraph) is some(text) { lines.push(text) }
   }
 
   joined(lines + ["\n"])
@@ -164,7 +178,10 @@ pub fn render(script: Script, list: EditList) -> Text {
     result.contains(retake_text(script, index + 1, retake))
   }
 
-  claim every rejection in list.rejections { result.contains(rejection_text(script, rejection)) }
+  claim every rejection in list.rejections {
+    result.contains(rejection_text(script, rejection, list.is_by_ear))
+  }
+
   claim every retake in list.retakes {
     every each in retake.edits { lists_line(result, each.cue.line) }
   }
@@ -173,6 +190,6 @@ pub fn render(script: Script, list: EditList) -> Text {
 
   retakes =
     List.filled_by(list.retakes.size, index => retake_text(script, index + 1, list.retakes[index]))
-  rejections = list.rejections.map(rejection => rejection_text(script, rejection))
+  rejections = list.rejections.map(rejection => rejection_text(script, rejection, list.is_by_ear))
   joined(retakes + rejections + [summary(list)])
 }

@@ -1,3 +1,5 @@
+import ./heard { Heard }
+
 const story = "[10] The tide\nturned. A gull cried to a gull.\n\n[20] The tide fell. The tide rose."
 
 fn report(cues: [u8]) -> Text {
@@ -60,5 +62,12 @@ test "an empty sheet has only a summary" {
 
 test "any bytes at all make a report that's safe to print" (before: List<u8>, after: List<u8>) {
   text = report(concat([before, each("", "\n10 | tide | "), after]))
+  expect text.chars.all(c => c == '\n' or not c.is_unsafe_to_print())
+}
+
+test "so do they by ear, where the script is shown too" (cue: List<u8>, paragraph: Text) {
+  parsed = script.parse("[1] {paragraph.replace("\n", " ").replace("\r", " ")}")
+  entries = sheet.entries(concat(["1 | ", cue, " | x"]))
+  text = render(parsed, edit_list.build(parsed, entries, Heard.of(parsed)))
   expect text.chars.all(c => c == '\n' or not c.is_unsafe_to_print())
 }

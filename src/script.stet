@@ -186,6 +186,12 @@ pub fn Script.text_of(self, span: Span) -> Text {
   sentences.map(sentence => sentence.text).join("")
 }
 
+pub fn Paragraph.text(self) -> Text {
+  claim result.bytes == @sentences.flat_map(sentence => sentence.text.bytes)
+
+  @sentences.map(sentence => sentence.text).join("")
+}
+
 // Splits a line such as "[12] It rained." into its number and its text.
 fn parse_first_line(line: Str) -> (Int, Str)? {
   (digits, text) = (try line.strip_prefix("[")).cut(']')
