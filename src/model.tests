@@ -17,6 +17,10 @@ table Word | text: Str {
   two      | "2"
   comma    | ","
   hundreds | "500"
+  accented | "cát"
+  cats     | "cats"
+  digits   | "2500"
+  dots     | "..."
 }
 
 // A match may start or end between these, and then it's partial.
@@ -24,8 +28,20 @@ fn Word.parts(self) -> List<Word> {
   match self {
     :owner => [:cat, :s]
     :amount => [:two, :comma, :hundreds]
+    :dots => [:stop, :stop, :stop]
     else => [self]
   }
+}
+
+// What a word's parts sound like. Scripts only have "s" in "cat’s", and "2" in "2,500".
+fn Word.sounds(self) -> List<Word> {
+  @parts().flat_map(part => match part {
+    :stop | :comma => List<Word>()
+    :accented => [:cat]
+    :cats => [:cat, :s]
+    :digits => [:two, :hundreds]
+    else => [part]
+  })
 }
 
 // Ways to write a word, none of which may change what it matches.
@@ -37,7 +53,9 @@ table Style | before: Str | hyphen: Str | after: Str {
   curly     | "\n\t‘"     | "-"         | "’"
 }
 
-type Noun = Word where it is :cat | :scat | :compound | :note | :owner | :amount | :hundreds
+type Noun = Word
+  where it is :cat | :scat | :compound | :note | :owner | :amount | :hundreds | :accented
+
 type Sentence = List<(Noun, Style)> where 1 <= it.size <= 3
 type Paragraph = List<Sentence> where it.size <= 3
 type Paragraphs = List<Paragraph> where it.size <= 4
@@ -46,7 +64,23 @@ type Styles = List<Style> where 1 <= it.size <= 6
 type Number = Int where 0 <= it <= 4
 
 // Words that are made up seldom match, so some quotations are copied from the script.
-type Source = made_up(Quotation) | copied(start: u8, Styles)
+type Source = made_up(Quotation) | copied(start: u8, Styles) | heard(start: u8, Slips)
+
+// What a proofer who types by ear does with a word of the script.
+type Slip = as_written | as_heard | left_out
+type Slips = List<(Slip, Style)> where 1 <= it.size <= 6
+
+fn Slip.typed(self, word: Word) -> Word? {
+  match (self, word) {
+    (:left_out, _) => :dots
+    (:as_heard, :stop) => none
+    (:as_heard, :owner) => :cats
+    (:as_heard, :amount) => :digits
+    (:as_heard, :accented) => :cat
+    (:as_heard, :cat) => :accented
+    else => word
+  }
+}
 
 const too_few = "expected PARAGRAPH | QUOTATION | CORRECTION (indent a line to continue a cue)"
 const too_many = `the cue has more than three fields (write \| for a bar in the text)`
@@ -118,6 +152,19 @@ fn quoted_words(paragraphs: Paragraphs, source: Source) -> List<(Word, Style)> {
       if words.is_empty() { return [] }
       List.filled_by(styles.size, at => (words[(Int(start) + at) % words.size], styles[at]))
     }
+    :heard(start, slips) => {
+      words = paragraphs.flat_map(paragraph => paragraph.flat_map(sentence_words))
+      if words.is_empty() { return [] }
+
+      var typed = List<(Word, Style)>()
+      for at, (slip, style) in slips {
+        if slip.typed(words[(Int(start) + at) % words.size]) is some(word) {
+          typed.push((word, style))
+        }
+      }
+
+      typed
+    }
   }
 }
 
@@ -151,6 +198,112 @@ fn all_matches(paragraphs: Paragraphs, quotation: [(Word, Style)]) -> List<Match
   }
 
   found
+}
+
+// A word as it's heard. `at` counts the written parts before it in its paragraph.
+data Sound { word: Word, sentence: Int, at: Int, is_first: Bool, is_last: Bool }
+
+fn paragraph_sounds(paragraph: Paragraph) -> List<Sound> {
+  var found = List<Sound>(), at = 0
+  for index, sentence in paragraph {
+    for whole in sentence_words(sentence) {
+      for nth, part in whole.parts() {
+        (is_first, is_last) = (nth == 0, nth == whole.parts().size - 1)
+        for word in part.sounds() {
+          found.push(Sound { word, sentence: index + 1, at, is_first, is_last })
+        }
+
+        at += 1
+      }
+    }
+  }
+
+  found
+}
+
+fn sounds_of(quotation: [(Word, Style)]) -> List<Word> {
+  quotation.flat_map(((word, _)) => word.sounds())
+}
+
+fn matches_by_ear(paragraphs: Paragraphs, wanted: [Word]) -> List<Match> {
+  var found = List<Match>()
+  for index, paragraph in paragraphs {
+    sounds = paragraph_sounds(paragraph)
+    for start, first in sounds {
+      if sounds[start..].map(sound => sound.word).starts_with(wanted) {
+        last = sounds[start + wanted.size - 1]
+        is_partial = not first.is_first or not last.is_last
+        found.push(Match {
+          number: index + 1,
+          first: first.sentence,
+          last: last.sentence,
+          start: first.at,
+          is_partial,
+        })
+      }
+    }
+  }
+
+  found
+}
+
+// Whether the words start with the first piece, and have the others after it. It tries every way.
+fn starts_with_pieces(words: [Word], pieces: [List<Word>]) -> Bool {
+  first = pieces.first() else return true
+  if not words.starts_with(first) { return false }
+  for next in first.size..=words.size {
+    if starts_with_pieces(words[next..], pieces[1..]) { return true }
+  }
+
+  false
+}
+
+fn matches_with_gaps(paragraphs: Paragraphs, quotation: [(Word, Style)]) -> List<Match> {
+  pieces = quotation
+    .split_where(((word, _)) => word is :dots)
+    .map(piece => sounds_of(piece))
+    .filter(piece => not piece.is_empty())
+  if pieces.size < 2 { return [] }
+
+  var found = List<Match>()
+  for index, paragraph in paragraphs {
+    for sentence in 1..=paragraph.size {
+      sounds = paragraph_sounds(paragraph).filter(sound => sound.sentence == sentence)
+      for start, sound in sounds {
+        if starts_with_pieces(sounds[start..].map(each => each.word), pieces) {
+          found.push(Match {
+            number: index + 1,
+            first: sentence,
+            last: sentence,
+            start: sound.at,
+            is_partial: false,
+          })
+
+          break
+        }
+      }
+    }
+  }
+
+  found
+}
+
+// The matches of the first step that finds any, and whether they're by ear.
+fn first_step(
+  paragraphs: Paragraphs,
+  number: Int,
+  quotation: [(Word, Style)],
+) -> (List<Match>, Bool) {
+  exact = all_matches(paragraphs, quotation)
+  if sounds_of(quotation).is_empty() { return (exact, false) }
+
+  by_ear = matches_by_ear(paragraphs, sounds_of(quotation))
+  for step, matches in [exact, by_ear, matches_with_gaps(paragraphs, quotation)] {
+    named = matches.filter(m => m.number == number)
+    if not named.is_empty() { return (named, step > 0) }
+  }
+
+  if by_ear.size == 1 and exact.size == 1 { (exact, false) } else { (by_ear, true) }
 }
 
 fn passage(paragraphs: Paragraphs, number: Int, first: Int, last: Int) -> (Text, Text) {
@@ -192,20 +345,28 @@ fn candidate_lines(paragraphs: Paragraphs, candidates: [Match]) -> Text {
   lines
 }
 
-type Fate = accepted(Match) | rejected(reason: Text, candidates: List<Match>)
+type Fate = accepted(Match, is_marked: Bool) | rejected(reason: Text, details: Text)
 
-fn fate(paragraphs: Paragraphs, cue: Cue) -> Fate {
-  if cue.flaw is some(flaw) { return :rejected(flaw.reason, []) }
+fn fate(paragraphs: Paragraphs, cue: Cue, by_ear: Bool) -> Fate {
+  if cue.flaw is some(flaw) { return :rejected(flaw.reason, "") }
   quotation = quoted_words(paragraphs, cue.source)
-  if quotation.is_empty() { return :rejected("the quotation is empty", []) }
+  if quotation.is_empty() { return :rejected("the quotation is empty", "") }
 
-  matches = all_matches(paragraphs, quotation)
+  (matches, is_marked) = if by_ear {
+    first_step(paragraphs, cue.number, quotation)
+  } else {
+    (all_matches(paragraphs, quotation), false)
+  }
+
   named = matches.filter(m => m.number == cue.number)
-  if Set.of(named.map(m => (m.first, m.last))).size == 1 { return :accepted(named[0]) }
-  if matches.size == 1 and not matches[0].is_partial { return :accepted(matches[0]) }
+  if Set.of(named.map(m => (m.first, m.last))).size == 1 { return :accepted(named[0], is_marked) }
+  if matches.size == 1 and not matches[0].is_partial { return :accepted(matches[0], is_marked) }
   if not named.is_empty() {
     times = "{named.size} times in paragraph {cue.number}"
-    return :rejected("the quotation appears {times}, so quote more of it", named)
+    return :rejected(
+      "the quotation appears {times}, so quote more of it",
+      candidate_lines(paragraphs, named),
+    )
   }
 
   is_known = 1 <= cue.number <= paragraphs.size
@@ -218,7 +379,13 @@ fn fate(paragraphs: Paragraphs, cue: Cue) -> Fate {
     "{matches.size} other passages match"
   }
 
-  :rejected("{stale} paragraph {cue.number}, and {others}", matches)
+  var details = candidate_lines(paragraphs, matches)
+  if by_ear and matches.is_empty() and is_known and not paragraphs[cue.number - 1].is_empty() {
+    (_, text) = passage(paragraphs, cue.number, 1, paragraphs[cue.number - 1].size)
+    details = "  Paragraph {cue.number} reads: {text}\n"
+  }
+
+  :rejected("{stale} paragraph {cue.number}, and {others}", details)
 }
 
 // A flawed cue stays on one line, since which lines belong to it is otherwise anyone's guess.
@@ -237,8 +404,15 @@ fn counted(count: Int, noun: Str) -> Text {
   "{count} {noun}" + if count == 1 { "" } else { "s" }
 }
 
-fn expect_agreement(paragraphs: Paragraphs, cues: [Cue], margin: Margin, unseen: Unseen) {
-  var script = "", sheet = "", accepted = List<(Match, Text)>(), rejected = List<Text>(), moved = 0
+fn expect_agreement(
+  paragraphs: Paragraphs,
+  cues: [Cue],
+  margin: Margin,
+  unseen: Unseen,
+  by_ear: Bool = false,
+) {
+  var script = "", sheet = "", accepted = List<(Match, Text)>(), rejected = List<Text>()
+  var moved = 0, marked = 0
   for index, paragraph in paragraphs {
     script.add("[{index + 1}]" + paragraph.map(sentence_text).join("") + "\n\n")
   }
@@ -249,29 +423,38 @@ fn expect_agreement(paragraphs: Paragraphs, cues: [Cue], margin: Margin, unseen:
     quotation = styled(quoted_words(paragraphs, cue.source))
     text = cue_text(cue, quotation)
     sheet.add(margin.text + text.replace("\n", "\n{margin.text} ") + "\n")
-    match fate(paragraphs, cue) {
-      :accepted(place) => {
-        is_moved = place.number != cue.number
-        if is_moved { moved += 1 }
-        note = if is_moved { " (moved from paragraph {cue.number})" } else { "" }
+    match fate(paragraphs, cue, by_ear) {
+      :accepted(place, is_marked) => {
+        var notes = List<Text>()
+        if place.number != cue.number {
+          moved += 1
+          notes.push("moved from paragraph {cue.number}")
+        }
+
+        if is_marked {
+          marked += 1
+          notes.push("by ear")
+        }
+
+        note = if notes.is_empty() { "" } else { " ({notes.join(", ")})" }
         accepted.push((place, "  Line {line}{note}: {unwrapped(quotation)}\n    Fix: again\n"))
       }
-      :rejected(reason, candidates) => {
+      :rejected(reason, details) => {
         echo = unwrapped(text).replace("~", "\u{fffd}")
-        lines = candidate_lines(paragraphs, candidates)
-        rejected.push("Rejected line {line}: {reason}\n  Cue: {echo}\n{lines}\n")
+        rejected.push("Rejected line {line}: {reason}\n  Cue: {echo}\n{details}\n")
       }
     }
   }
 
   listed = retakes(paragraphs, accepted)
-  summary = "{counted(cues.size, "cue")}: {accepted.size} accepted ({moved} moved) in "
+  counts = "{moved} moved" + if by_ear { ", {marked} by ear" } else { "" }
+  summary = "{counted(cues.size, "cue")}: {accepted.size} accepted ({counts}) in "
     + "{counted(listed.size, "retake")}, {rejected.size} rejected\n"
   sheet_bytes = unseen.on_each_line(sheet).bytes.replace("~", [0xff])
   script_text = unseen.on_each_line(script)
   files = [("sheet", sheet_bytes[..]), ("script", script_text.bytes)]
   scenarios.run(main.main, autostart: false, files: files, () => {
-    result = run_command("sheet script")
+    result = run_command(if by_ear { "--by-ear sheet script" } else { "sheet script" })
     if is_refused(script) {
       expect result.exit_code == 2 and result.stdout == ""
       expect result.stderr.contains("paragraph 1 can't follow paragraph ")
@@ -289,7 +472,16 @@ test "the report agrees with the model" (
   margin: Margin,
   unseen: Unseen,
 ) with scenarios {
-  expect_agreement(paragraphs, cues, margin, unseen)
+  expect_agreement(paragraphs, cues, margin, unseen, by_ear: each(false, true))
+}
+
+// Few cues are well formed by chance, so these all are.
+test "so does the report with --by-ear on many more quotations" (
+  paragraphs: Paragraphs,
+  quoted: List<(Number, Source)>,
+) with scenarios {
+  cues = quoted.map(((number, source)) => Cue { lead: :nothing, number, source, flaw: none })
+  expect_agreement(paragraphs, cues, :flush, :nothing, by_ear: true)
 }
 
 // This is seldom drawn.
