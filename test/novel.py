@@ -41,3 +41,23 @@ unwrapped = subprocess.run(
     [os.environ["PROGRAM"], "sheet", "flat"], capture_output=True, encoding="utf-8", timeout=120
 )
 assert (unwrapped.returncode, unwrapped.stdout) == (1, result.stdout), unwrapped.stderr
+
+# By ear: a third of the cues leave words out, and the rest are stale and have marks of their own.
+with open("heard", "w", encoding="utf-8") as sheet:
+    for index, target in enumerate(targets):
+        quotation = f"she saw, boat {target} (sink)" if index % 3 else "she ... sink"
+        sheet.write(f"{target + index % 3} | {quotation} | again\n")
+    sheet.write("0 | Nobody, slept | again\n")
+
+by_ear = subprocess.run(
+    [os.environ["PROGRAM"], "--by-ear", "heard", "script"],
+    capture_output=True,
+    encoding="utf-8",
+    timeout=120,
+)
+assert by_ear.returncode == 1, by_ear.stderr
+
+retaken = re.findall(r"^  Read: She saw “boat (\d+)” sink\.$", by_ear.stdout, re.MULTILINE)
+assert [int(number) for number in retaken] == sorted(targets)
+assert by_ear.stdout.count(", sentence 3: Nobody slept.\n") == PARAGRAPHS
+assert by_ear.stdout.endswith(summary.replace("moved", "moved, 3,000 by ear"))
