@@ -1,6 +1,6 @@
 // Turns a sheet's entries into retakes in reading order, and rejections.
 import ./heard { Heard }
-import ./placing { Finding, Placement }
+import ./placing { Finding, Placement, Quotation }
 import ./script { Passage, Script, Span }
 import ./sheet { Cue, Entry }
 import ./wording { Wording }
@@ -45,42 +45,56 @@ pub spec fn Retake.has_no_other_sentences(self) -> Bool {
   }
 }
 
-// The edit has this entry's cue, is where the rules put it, and is marked as moved if it was.
-pub spec fn Edit.is_right(self, script: Script, entry: Entry) -> Bool {
+spec fn follows_rules(script: Script, heard: Heard?, cue: Cue, finding: Finding) -> Bool {
+  opaque
+  match heard {
+    some(by_ear) => Quotation.of(cue.quotation) returns _
+      and finding.is_right(script, by_ear, cue.paragraph, Quotation.of(cue.quotation))
+    none => not finding.is_by_ear
+      and Wording.of(cue.quotation) returns _
+      and finding.placement.is_right(script, cue.paragraph, Wording.of(cue.quotation))
+  }
+}
+
+// The edit has this entry's cue, is where the rules put it, and is marked as moved or as by ear if
+// it was.
+pub spec fn Edit.is_right(self, script: Script, heard: Heard?, entry: Entry) -> Bool {
   opaque
   placement: Placement = if @is_moved { :moved(@passage) } else { :in_place(@passage) }
   entry.parse() returns cue
     and cue == @cue
-    and Wording.of(cue.quotation) returns _
-    and placement.is_right(script, cue.paragraph, Wording.of(cue.quotation))
+    and follows_rules(script, heard, cue, Finding { placement, is_by_ear: @is_by_ear })
 }
 
 // The reason is true of this entry.
-pub spec fn Reason.is_right(self, script: Script, entry: Entry) -> Bool {
+pub spec fn Reason.is_right(self, script: Script, heard: Heard?, entry: Entry) -> Bool {
   opaque
   match self {
     :malformed(named) => entry.parse() fails fault and fault == named
     :unplaced(named, refusal) => entry.parse() returns cue
       and cue == named
-      and Wording.of(cue.quotation) returns _
-      and Placement.refused(refusal).is_right(script, cue.paragraph, Wording.of(cue.quotation))
+      and any is_by_ear: Bool {
+        follows_rules(script, heard, cue, Finding { placement: :refused(refusal), is_by_ear })
+      }
   }
 }
 
 type Outcome = accepted(Edit) | rejected(Reason)
 
 fn find(script: Script, heard: Heard?, cue: Cue) -> Finding {
+  claim follows_rules(script, heard, cue, result)
+
   match heard {
-    some(by_ear) => placing.place_by_ear(script, by_ear, cue.paragraph, cue.quotation)
+    some(by_ear) => placing.place_by_ear(script, by_ear, cue.paragraph, Quotation.of(cue.quotation))
     none => Finding.exact(placing.place(script, cue.paragraph, Wording.of(cue.quotation)))
   }
 }
 
 fn judge(script: Script, heard: Heard?, entry: Entry) -> Outcome {
   claim if result is :accepted(accepted) { accepted.cue.line == entry.line }
-  claim heard is not none or match result {
-    :accepted(accepted) => accepted.is_right(script, entry)
-    :rejected(reason) => reason.is_right(script, entry)
+  claim match result {
+    :accepted(accepted) => accepted.is_right(script, heard, entry)
+    :rejected(reason) => reason.is_right(script, heard, entry)
   }
 
   cue = entry.parse() catch fault { return :rejected(:malformed(fault)) }
@@ -168,13 +182,13 @@ pub fn build(script: Script, entries: [Entry], heard: Heard? = none) -> EditList
   }
 
   // A cue in the list is one from the sheet, and is where the rules put it.
-  claim heard is not none or every each in all_edits(result.retakes) {
-    any entry in entries { each.is_right(script, entry) }
+  claim every each in all_edits(result.retakes) {
+    any entry in entries { each.is_right(script, heard, entry) }
   }
 
   // A cue is only rejected for a reason that's true of it.
-  claim heard is not none or every rejection in result.rejections {
-    entries.has(rejection.entry) and rejection.reason.is_right(script, rejection.entry)
+  claim every rejection in result.rejections {
+    entries.has(rejection.entry) and rejection.reason.is_right(script, heard, rejection.entry)
   }
 
   claim are_in_reading_order(result.retakes)

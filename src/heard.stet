@@ -26,6 +26,8 @@ fn written_places(written: Wording, heard: Wording) -> List<Size> {
 }
 
 pub fn Heard.of(written: Script) -> Heard {
+  claim result.script.is_respelling_of(written)
+
   respelled = written.respelled()
   places = List.filled_by(written.paragraphs.size, index => {
     written_places(written.paragraphs[index].wording, respelled.paragraphs[index].wording)
@@ -39,8 +41,23 @@ pub fn Heard.written_start(self, passage: Passage) -> Size {
   @places[passage.span.paragraph][passage.start]
 }
 
+// Whether this place in a heard paragraph is beside a mark that ties the written one together.
+spec fn Heard.is_at_tie(self, written: Script, index: Int, at: Int) -> Bool {
+  paragraph = written.paragraphs.get(index) else return false
+  places = @places.get(index) else return false
+  place = places.get(at) else return false
+  place <= paragraph.wording.bytes.size and paragraph.wording.is_at_tie(place)
+}
+
+pub spec fn Heard.cuts_a_tie(self, written: Script, passage: Passage, quotation: Wording) -> Bool {
+  @is_at_tie(written, passage.span.paragraph, passage.start)
+    or @is_at_tie(written, passage.span.paragraph, passage.start + quotation.bytes.size)
+}
+
 // Only the written script still has the marks that tie a word or a number together.
 pub fn Heard.is_partial(self, written: Script, passage: Passage, quotation: Wording) -> Bool {
+  claim result == @cuts_a_tie(written, passage, quotation)
+
   index = passage.span.paragraph
   text = written.paragraphs[index].wording
   text.is_at_tie(@written_start(passage))

@@ -87,6 +87,12 @@ fn choose(take here: List<Passage>) -> Placement? {
 
 // Returns none if the cue is stale.
 fn place_in_paragraph(script: Script, number: Int, quotation: Wording) -> Placement? {
+  claim (result is none) == is_stale(script, number, quotation)
+  claim if result is some(placement) {
+    placement is :in_place(_) | :refused(:repeated(_))
+      and placement.is_right(script, number, quotation)
+  }
+
   choose(script.passages_in(try script.find_paragraph(number), quotation))
 }
 
@@ -123,6 +129,9 @@ pub fn place(script: Script, number: Int, quotation: Wording) -> Placement {
       }
     }
   }
+
+  // Placing by ear starts with the same step, and so gives the same answer.
+  claim if result is :in_place(_) { place_in_paragraph(script, number, quotation) == result }
 
   if place_in_paragraph(script, number, quotation) is some(placement) { return placement }
 

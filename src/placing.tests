@@ -109,7 +109,7 @@ const dialogue = """
 
 fn placed_by_ear(number: Int, quotation: Str) -> Text {
   written = script.parse(dialogue)
-  finding = place_by_ear(written, Heard.of(written), number, quotation)
+  finding = place_by_ear(written, Heard.of(written), number, Quotation.of(quotation))
   described(finding.placement) + if finding.is_by_ear { " by ear" } else { "" }
 }
 
@@ -160,6 +160,7 @@ test "but only if they can't be read as marks, and never in a stale cue" {
 
 test "a cue that fits its paragraph with words left out isn't moved, even to an exact match" {
   written = script.parse("[1] Wait for me now.\n[2] Wait... now.")
-  expect described(place_by_ear(written, Heard.of(written), 1, "Wait... now").placement)
-    == "in place [(0, 0)]"
+  expect described(
+    place_by_ear(written, Heard.of(written), 1, Quotation.of("Wait... now")).placement
+  ) == "in place [(0, 0)]"
 }

@@ -223,8 +223,30 @@ pub fn Wording.find_all(self, quotation: Wording) -> List<Size> {
   starts
 }
 
+// There's a match at `at`, which ends by `to`.
+pub spec fn Wording.matches_by(self, quotation: Wording, at: Int, to: Int) -> Bool {
+  @matches_at(quotation, at) and at + quotation.bytes.size <= to
+}
+
+// There's some way to match all the pieces in `from..to`, in order and without overlap.
+pub spec fn Wording.holds(self, pieces: [Wording], from: Int, to: Int) -> Bool {
+  first = pieces.first() else return true
+  any at in from..to {
+    @matches_by(first, at, to) and @holds(pieces[1..], at + first.bytes.size, to)
+  }
+}
+
+proof fn more_room_holds(text: Wording, pieces: [Wording], from: Int, later: Int, to: Int) {
+  about text.holds(pieces, from, to), text.holds(pieces, later, to)
+  claim if from <= later and text.holds(pieces, later, to) { text.holds(pieces, from, to) }
+}
+
 // Returns where the first match that's wholly in `from..to` starts.
 fn Wording.find_first(self, quotation: Wording, from: Size, to: Size) -> Size? {
+  require from <= to <= @bytes.size
+  claim if result is some(at) { from <= at and @matches_by(quotation, at, to) }
+  claim every at in from..(result else to) { not @matches_by(quotation, at, to) }
+
   if quotation.is_empty() { return none }
 
   var next = from
@@ -240,10 +262,23 @@ fn Wording.find_first(self, quotation: Wording, from: Size, to: Size) -> Size? {
 // If `from..to` holds all the pieces, in order and without overlap, returns the first one's
 // earliest place. Taking each as early as it comes leaves the most room for the rest.
 pub fn Wording.find_pieces(self, pieces: [Wording], from: Size, to: Size) -> Size? {
-  first = try pieces.first()
+  require not pieces.is_empty(), from <= to <= @bytes.size
+  claim (result is not none) == @holds(pieces, from, to)
+  claim if result is some(start) {
+    from <= start
+      and @matches_by(pieces[0], start, to)
+      and every at in from..start { not @matches_at(pieces[0], at) }
+  }
+
+  first = pieces[0]
   start = try @find_first(first, from, to)
   var next = start + first.bytes.size
-  for piece in pieces[1..] { next = (try @find_first(piece, next, to)) + piece.bytes.size }
+  for index in 1..pieces.size {
+    invariant next <= to
+    invariant @holds(pieces, from, to) == @holds(pieces[index..], next, to)
+
+    next = (try @find_first(pieces[index], next, to)) + pieces[index].bytes.size
+  }
 
   start
 }
