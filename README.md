@@ -50,18 +50,49 @@ A match is partial if it starts or ends at an apostrophe between two letters, as
 
 A match that stops at a hyphen, wrapped or not, isn't partial, since a hyphen that wrapping put in can't be told from the one in "well-known". So a stale "happy" can be moved to "un-" and "happy" on two lines.
 
+## Cues quoted by ear
+
+    tmp/main --by-ear examples/sheet.txt examples/script.txt
+
+Use `--by-ear` when the proofer typed what they heard, and didn't copy from the script. Without it, `Dr Okonkwo` and `I dont think` are rejected, and `yes sir` can be moved away from a paragraph that has "Yes, sir". Leave it out if quotations were pasted, and punctuation should tell passages apart.
+
+A match by ear is like the exact match above, except that in both texts:
+
+- Apostrophes and `. , ; : ! ? … ( ) _ *` count no more than double quotation marks. Inside a word they may or may not divide it, so `dont` matches "don't", `USA` "U.S.A." and `1500` "1,500".
+- A full stop between two digits counts as a space, so `35` isn't "3.5".
+- Accents on the letters a to z don't count.
+
+Other symbols and spelling still count. The match runs from its first word to its last, and is partial by the same rule. A quotation with nothing but those marks is only matched exactly.
+
+A cue is placed by the first of these steps that finds anything:
+
+1. Exact matches in the named paragraph.
+2. Matches by ear in the named paragraph.
+3. Words left out. If `...` or `…` divides the quotation into two or more pieces with words, each sentence of the named paragraph that holds them all, by ear, in order and without overlap, is one match.
+4. The cue is stale. Every match by ear in the script is a candidate, exact or not, and dots stand for no words. The cue is moved if there's just one, and that isn't partial.
+
+In the first three steps, a cue whose matches need different retakes is rejected. One that's accepted without an exact match is marked, so that you can check it, and the summary counts those. When nothing matches, the named paragraph is shown, if it has text.
+
+      Line 2 (by ear): Dr Okonkwo
+      Line 5 (moved from paragraph 1, by ear): the cafe was shut
+
+    Rejected line 3: the quotation isn't in paragraph 2, and no other passage matches
+      Cue: 2 | he went bellow | popped
+      Paragraph 2 reads: The glass had fallen. He went below.
+
 ## What's proved, and what's tested
 
 These are proved for every run that prints its report:
 
 - **No cue is lost.** Each line of the sheet that isn't blank or a comment belongs to one cue, and each cue ends up in one retake or one rejection. The printed report names it by its line number.
 - **A cue is rejected only for a reason that's true of it,** and a well-formed one that the rules can place is accepted.
-- **Each cue in the list is in the right place.** One whose quotation is in the paragraph it names is never moved. A stale one is moved exactly when one passage in the whole script matches, and that match isn't partial. Otherwise it's rejected, and its candidates are all the matches. A match is partial if it starts or ends at an apostrophe between two letters of a script that has spaces, or at `,` or `.` between two of the digits 0 to 9.
+- **Each cue in the list is in the right place.** One whose quotation is in the paragraph it names is never moved. Without `--by-ear`, a stale one is moved exactly when one passage in the whole script matches, and that match isn't partial. Otherwise it's rejected, and its candidates are all the matches. A match is partial if it starts or ends at an apostrophe between two letters of a script that has spaces, or at `,` or `.` between two of the digits 0 to 9.
+- **With `--by-ear`, each cue is placed by the first of the four steps that finds anything.** One that fits the paragraph it names, even only by ear or with words left out, is never moved. A stale one is moved only if exactly one passage matches by ear, or exactly if its quotation is nothing but marks. One that's accepted in its own paragraph without the option goes to the same place with it. An accepted cue is marked just when it has no exact match in the paragraph where it's placed.
 - **The search finds every match** for a quotation, in the text of every sentence. No match starts or ends between two letters, except in scripts such as Chinese that wrap anywhere.
 - **No text in the script is skipped,** apart from comments and unseen characters that start a line. Each paragraph is one line, or else each runs to a blank line.
 - **No line that could begin a paragraph is joined to the one above.** A number that starts a line inside a paragraph is always one that no paragraph could have there.
 - **A retake has the sentences that its cues quote from,** and no others. Retakes are in reading order, and no sentence is in two.
-- **The report shows** each retake's paragraph number and sentences, each correction, and each rejection's reason and candidates.
+- **The report shows** each retake's paragraph number and sentences, each correction, which cues were moved or placed by ear, and each rejection's reason and candidates.
 
 **Line wrapping and quotation marks never hide a match** is proved in src/wrapping.stet, once the script has been divided into paragraphs. If a quotation has the same words and punctuation as part of a text, it matches, whatever spaces, line breaks, quotation marks, hyphens and dashes each has between them. Inside a word, either may have quotation marks, or a hyphen with a line break after it. An apostrophe between two letters is spelling, so "we'll" isn't "well".
 
@@ -71,11 +102,12 @@ The proofs stop at these steps, which are only tested:
 - Finding where sentences end, and so that a retake is a full sentence. Also that reading a paragraph a sentence at a time changes nothing about what matches, or which matches are partial.
 - That a match is also partial with other digits or wide marks, or with an accent or an unseen character beside the mark, and that no other match is.
 - That a space or an apostrophe keeps words apart, so that "a part" doesn't match "apart".
+- What counts as the same by ear. Both texts are respelled without their silent marks and accents, and the proofs take over from there. So that respelling is only tested, as are dividing a quotation at its dots, that every exact match is one by ear, and whether a match by ear is partial.
 - Reading CR line endings, `\|` and paragraph numbers, taking the number off a paragraph, and joining a wrapped cue's lines. A line that's indented further and has no bars is always taken as more of the cue above, even if it was meant as a cue.
 - Telling whether a script has one paragraph to a line, and that a good script isn't refused.
-- The report's wording, order, summary and numbering of retakes and sentences, undoing the wrapping for display, and that nothing is printed twice.
+- The report's wording, order, summary and numbering of retakes and sentences, which paragraph is shown when nothing matches, undoing the wrapping for display, and that nothing is printed twice.
 
-The tests compare the whole report with a separate model, on generated scripts and sheets that include malformed cues. They also run 3,000 cues against a 3 MB script, both wrapped and with one paragraph to a line, which takes about a second. No rule is left to a check at run time.
+The tests compare the whole report with a separate model, on generated scripts and sheets that include malformed cues, with and without `--by-ear`. They also run 3,000 cues against a 3 MB script, wrapped, with one paragraph to a line, and by ear, and each run takes about a second. No rule is left to a check at run time.
 
 Sentence ends are a judgment, tuned for English. When in doubt it keeps two sentences together, but an abbreviation that it doesn't know, followed by a capital, ends a sentence early. The lists are at the top of src/sentences.stet.
 
