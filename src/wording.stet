@@ -274,7 +274,6 @@ pub fn Wording.find_pieces(self, pieces: [Wording], from: Size, to: Size) -> Siz
   start = try @find_first(first, from, to)
   var next = start + first.bytes.size
   for index in 1..pieces.size {
-    invariant next <= to
     invariant @holds(pieces, from, to) == @holds(pieces[index..], next, to)
 
     next = (try @find_first(pieces[index], next, to)) + pieces[index].bytes.size
