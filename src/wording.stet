@@ -236,11 +236,6 @@ pub spec fn Wording.holds(self, pieces: [Wording], from: Int, to: Int) -> Bool {
   }
 }
 
-proof fn more_room_holds(text: Wording, pieces: [Wording], from: Int, later: Int, to: Int) {
-  about text.holds(pieces, from, to), text.holds(pieces, later, to)
-  claim if from <= later and text.holds(pieces, later, to) { text.holds(pieces, from, to) }
-}
-
 // Returns where the first match that's wholly in `from..to` starts.
 fn Wording.find_first(self, quotation: Wording, from: Size, to: Size) -> Size? {
   require from <= to <= @bytes.size
