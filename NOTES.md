@@ -1,8 +1,7 @@
 # Notes
 
 ## Open questions
-- **Is the stroke in ø, ł or đ an accent?** Not today. By ear, only what Unicode can take off a letter from a to z is one, so "Soren" doesn't match "Søren".
-- **Should a spaced `. . .` stand for words left out?** Not today, since the ticket names only `...` and `…`. Its dots are only marks.
+- **May a lead-in repeat a sentence of the retake before it?** Not today. The ticket gives a lead-in to every retake after the script's first sentence, but a lead-in is recorded, and rule 6 says that no sentence is recorded twice. So a retake that comes straight after another has no `Lead-in` line, and the narrator runs on from the one above. To have the line there too, rule 6 would need an exception for lead-ins.
 
 ## Rules that must always hold
 1. No cue is lost. Each one, however malformed, is in the edit list or is rejected with its line number and a reason, and never both.
@@ -15,6 +14,8 @@
 8. With `--by-ear`, a cue that fits the paragraph it names, even only by ear, is never moved.
 9. With `--by-ear`, a stale cue is moved only if exactly one passage matches by ear.
 10. `--by-ear` never changes where a cue goes that's accepted in its own paragraph without it.
+11. A lead-in is always the whole sentence that comes just before its retake in the script.
+12. `--lead-in` never changes where a cue goes, or whether it's accepted.
 
 ## Other rules
 - A quotation that's repeated in different sentences of its own paragraph is rejected, with its candidates. If every appearance needs the same retake, it's accepted.
@@ -43,3 +44,7 @@
 - By ear, a stray accent on one of the marks that don't count, or at the start of a sentence or a quotation, doesn't count either.
 - A quotation with nothing but the marks that don't count by ear is placed just as it is without `--by-ear`, so it can be moved to its only exact match.
 - When a stale cue has several matches by ear, each candidate runs from its first word to its last, even one that's exact.
+- By ear, the stroke in ø, ł or đ is spelling. Only what Unicode can take off a letter from a to z is an accent.
+- By ear, a spaced `. . .` stands for no words. Its dots are only marks.
+- With `--lead-in`, a retake gives the sentence just before its first, unless the retake before has that sentence. At the start of a paragraph, that's the last sentence of the nearest earlier paragraph that has text.
+- In looking for a lead-in, a paragraph with only spaces and unseen characters has no text. One with only marks, such as `* * *`, has.
