@@ -64,12 +64,16 @@ A match by ear is like the exact match above, except that in both texts:
 
 Other symbols and spelling still count. The match runs from its first word to its last, and is partial by the same rule. A quotation with nothing but those marks is only matched exactly.
 
+The stroke in ø, ł or đ is spelling, and not an accent, so `Soren` doesn't match "Søren".
+
 A cue is placed by the first of these steps that finds anything:
 
 1. Exact matches in the named paragraph.
 2. Matches by ear in the named paragraph.
 3. Words left out. If `...` or `…` divides the quotation into two or more pieces with words, each sentence of the named paragraph that holds them all, by ear, in order and without overlap, is one match.
 4. The cue is stale. Every match by ear in the script is a candidate, exact or not, and dots stand for no words. The cue is moved if there's just one, and that isn't partial.
+
+A spaced `. . .` stands for no words, so write `...` or `…` where you leave some out.
 
 In the first three steps, a cue whose matches need different retakes is rejected. One that's accepted without an exact match is marked, so that you can check it, and the summary counts those. When nothing matches, the named paragraph is shown, if it has text.
 

@@ -335,6 +335,29 @@ test "dots stand for words left out of one sentence, in the named paragraph only
   expect_run("--by-ear ", cues, script, CommandResult { exit_code: 1, stdout })
 }
 
+test "spaced dots stand for no words" with scenarios {
+  cues = """
+    1 | the tide . . . out | pace
+    1 | the tide . . . ran out | noise
+    """
+
+  stdout = """
+    Retake 1: Paragraph 1, sentence 1
+      Read: The tide ran out.
+      Line 2 (by ear): the tide . . . ran out
+        Fix: noise
+
+    Rejected line 1: the quotation isn't in paragraph 1, and no other passage matches
+      Cue: 1 | the tide . . . out | pace
+      Paragraph 1 reads: The tide ran out.
+
+    2 cues: 1 accepted (0 moved, 1 by ear) in 1 retake, 1 rejected
+
+    """
+
+  expect_run("--by-ear ", cues, "[1] The tide ran out.", CommandResult { exit_code: 1, stdout })
+}
+
 test "when nothing matches, the named paragraph is shown if it exists and has text" with scenarios {
   script = """
     [1] Her boat lay in the lee

@@ -49,6 +49,12 @@ test "other accents, symbols and spelling do" {
   expect count(text, quotation) == 0 and count(quotation, text) == 0
 }
 
+test "the stroke in a letter is spelling" {
+  (stroked, plain) = each(("Søren", "Soren"), ("Łukasz", "Lukasz"), ("Đakovo", "Dakovo"))
+  expect count(stroked, plain) == 0 and count(plain, stroked) == 0
+  expect count(stroked, stroked) == 1
+}
+
 const tokens: List<Text> = [
   "a",
   "É",
