@@ -1,4 +1,5 @@
 // Reads a script, and finds the passages in it that match a quotation.
+import unicode
 import ./ear
 import ./lines
 import ./sentences
@@ -235,6 +236,24 @@ pub fn Paragraph.text(self) -> Text {
   claim result.bytes == @sentences.flat_map(sentence => sentence.text.bytes)
 
   @sentences.map(sentence => sentence.text).join("")
+}
+
+// Whether there's anything in it but spaces and unseen characters.
+fn Paragraph.has_text(self) -> Bool {
+  @sentences.any(sentence => {
+    sentence.text.chars.any(c => not c.is_space() and not unicode.is_default_ignorable(c))
+  })
+}
+
+// Returns none if the span starts with the script's first sentence.
+pub fn Script.sentence_before(self, span: Span) -> Span? {
+  if span.first > 0 {
+    return Span { paragraph: span.paragraph, first: span.first - 1, last: span.first - 1 }
+  }
+
+  paragraph = try @paragraphs[..span.paragraph].find_last_where(earlier => earlier.has_text())
+  last = @paragraphs[paragraph].sentences.size - 1
+  Span { paragraph, first: last, last }
 }
 
 // Splits a line such as "[12] It rained." into its number and its text.
