@@ -210,3 +210,10 @@ pub fn build(script: Script, entries: [Entry], heard: Heard? = none) -> EditList
 
   EditList { retakes: combine(edits), rejections, is_by_ear: heard is not none }
 }
+
+// The sentence to record as a run-up to the retake at `index`. No sentence is recorded twice, so a
+// retake that comes straight after another has none.
+pub fn EditList.lead_in(self, script: Script, index: Size) -> Span? {
+  sentence = try script.sentence_before(@retakes[index].span)
+  if index == 0 or is_before(@retakes[index - 1].span, sentence) { sentence } else { none }
+}

@@ -1,4 +1,4 @@
-// pickups [--by-ear] SHEET SCRIPT
+// pickups [--by-ear] [--lead-in] SHEET SCRIPT
 //
 // Reads the two files, and prints the report. The other modules use no ports.
 import cli
@@ -16,6 +16,7 @@ data Options {
   sheet: cli.File,  // the cues, each written as: 12 | the words quoted | the correction
   script: cli.File,  // the paragraphs, each starting with its number, as in: [12] It rained.
   by_ear: Bool,  // use when cues were typed as heard, without the script's punctuation or accents
+  lead_in: Bool,  // give the sentence before each retake, for the narrator to record as a run-up
 }
 
 Options is cli.Cli { sheet as "SHEET", script as "SCRIPT" }
@@ -57,6 +58,7 @@ fn run(options: Options) -> Status {
                 sheet.entries(sheet_bytes),
                 heard_if_asked(options, read_script),
               ),
+              options.lead_in,
             ).bytes
       }
     }
@@ -80,7 +82,7 @@ fn run(options: Options) -> Status {
   }
 
   list = edit_list.build(parsed, entries, heard_if_asked(options, parsed))
-  io.with_stdout(print => print(report.render(parsed, list))) catch e {
+  io.with_stdout(print => print(report.render(parsed, list, options.lead_in))) catch e {
     fail Failure { status: :output_lost, message: "the output is incomplete: {e.text()}" }
   }
 

@@ -88,15 +88,22 @@ fn edit_text(each: Edit) -> Text {
   "  Line {cue.line}{note}: {one_line(cue.quotation)}\n    Fix: {one_line(cue.correction)}\n"
 }
 
-fn retake_text(script: Script, number: Int, retake: Retake) -> Text {
+fn lead_in_text(script: Script, lead_in: Span, retake: Span) -> Text {
+  number = script.paragraphs[lead_in.paragraph].number
+  note = if lead_in.paragraph == retake.paragraph { "" } else { " (paragraph {number})" }
+  "  Lead-in{note}: {one_line(script.text_of(lead_in))}\n"
+}
+
+fn retake_text(script: Script, number: Int, retake: Retake, lead_in: Span?) -> Text {
   claim result.contains("Retake {number}: {location(script, retake.span)}\n")
   claim result.contains("  Read: {one_line(script.text_of(retake.span))}\n")
   claim every each in retake.edits { result.contains(edit_text(each)) }
   claim every each in retake.edits { lists_line(result, each.cue.line) }
 
   heading = "Retake {number}: {location(script, retake.span)}\n"
+  run_up = if lead_in is some(span) { lead_in_text(script, span, retake.span) } else { "" }
   sentences = "  Read: {one_line(script.text_of(retake.span))}\n"
-  joined([heading, sentences].list() + retake.edits.map(edit_text) + ["\n"])
+  joined([heading, run_up, sentences].list() + retake.edits.map(edit_text) + ["\n"])
 }
 
 fn candidate_text(script: Script, span: Span, matches: Int) -> Text {
@@ -173,9 +180,10 @@ pub spec fn rejects_line(report: [u8], line: Int) -> Bool {
   report.contains("Rejected line {line}: ")
 }
 
-pub fn render(script: Script, list: EditList) -> Text {
+pub fn render(script: Script, list: EditList, with_lead_ins: Bool = false) -> Text {
   claim every index, retake in list.retakes {
-    result.contains(retake_text(script, index + 1, retake))
+    lead_in = if with_lead_ins { list.lead_in(script, index) } else { none }
+    result.contains(retake_text(script, index + 1, retake, lead_in))
   }
 
   claim every rejection in list.rejections {
@@ -188,8 +196,11 @@ pub fn render(script: Script, list: EditList) -> Text {
 
   claim every rejection in list.rejections { rejects_line(result, rejection.entry.line) }
 
-  retakes =
-    List.filled_by(list.retakes.size, index => retake_text(script, index + 1, list.retakes[index]))
+  retakes = List.filled_by(list.retakes.size, index => {
+    lead_in = if with_lead_ins { list.lead_in(script, index) } else { none }
+    retake_text(script, index + 1, list.retakes[index], lead_in)
+  })
+
   rejections = list.rejections.map(rejection => rejection_text(script, rejection, list.is_by_ear))
   joined(retakes + rejections + [summary(list)])
 }

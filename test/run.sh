@@ -39,3 +39,4 @@ fi
 expect_exit 0 "$PROGRAM" --help
 expect_text out usage
 expect_text out 'typed as heard'
+expect_text out 'as a run-up'
