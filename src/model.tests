@@ -312,8 +312,25 @@ fn passage(paragraphs: Paragraphs, number: Int, first: Int, last: Int) -> (Text,
   ("Paragraph {number}, {place}", unwrapped(text))
 }
 
+// The line for a retake that starts at this sentence. No sentence that a cue quotes is given again.
+fn lead_in_line(paragraphs: Paragraphs, quoted: [Match], number: Int, first: Int) -> Text {
+  var earlier = List<(Int, Int)>()
+  for index, paragraph in paragraphs {
+    for sentence in 1..=paragraph.size {
+      if (index + 1, sentence) < (number, first) { earlier.push((index + 1, sentence)) }
+    }
+  }
+
+  (source, at) = earlier.last() else return ""
+  if quoted.any(m => m.number == source and m.first <= at <= m.last) { return "" }
+
+  (_, text) = passage(paragraphs, source, at, at)
+  if first > 1 { "  Lead-in: {text}\n" } else { "  Lead-in (paragraph {source}): {text}\n" }
+}
+
 // Two sentences are in one retake if a cue runs from one into the other.
-fn retakes(paragraphs: Paragraphs, accepted: [(Match, Text)]) -> List<Text> {
+fn retakes(paragraphs: Paragraphs, accepted: [(Match, Text)], lead_in: Bool) -> List<Text> {
+  quoted = accepted.map(((m, _)) => m)
   var found = List<Text>()
   for index, paragraph in paragraphs {
     here = accepted.filter(((m, _)) => m.number == index + 1).sorted_by(((m, _)) => m.start)
@@ -324,7 +341,8 @@ fn retakes(paragraphs: Paragraphs, accepted: [(Match, Text)]) -> List<Text> {
       cues = here.filter(((m, _)) => first <= m.first <= last).map(((_, line)) => line)
       if not cues.is_empty() {
         (place, text) = passage(paragraphs, index + 1, first, last)
-        found.push("Retake {found.size + 1}: {place}\n  Read: {text}\n" + cues.join("") + "\n")
+        above = if lead_in { lead_in_line(paragraphs, quoted, index + 1, first) } else { "" }
+        found.push("Retake {found.size + 1}: {place}\n{above}  Read: {text}\n{cues.join("")}\n")
       }
 
       first = last + 1
@@ -410,6 +428,7 @@ fn expect_agreement(
   margin: Margin,
   unseen: Unseen,
   by_ear: Bool = false,
+  lead_in: Bool = false,
 ) {
   var script = "", sheet = "", accepted = List<(Match, Text)>(), rejected = List<Text>()
   var moved = 0, marked = 0
@@ -446,7 +465,7 @@ fn expect_agreement(
     }
   }
 
-  listed = retakes(paragraphs, accepted)
+  listed = retakes(paragraphs, accepted, lead_in)
   counts = "{moved} moved" + if by_ear { ", {marked} by ear" } else { "" }
   summary = "{counted(cues.size, "cue")}: {accepted.size} accepted ({counts}) in "
     + "{counted(listed.size, "retake")}, {rejected.size} rejected\n"
@@ -454,7 +473,8 @@ fn expect_agreement(
   script_text = unseen.on_each_line(script)
   files = [("sheet", sheet_bytes[..]), ("script", script_text.bytes)]
   scenarios.run(main.main, autostart: false, files: files, () => {
-    result = run_command(if by_ear { "--by-ear sheet script" } else { "sheet script" })
+    options = (if by_ear { "--by-ear " } else { "" }) + (if lead_in { "--lead-in " } else { "" })
+    result = run_command("{options}sheet script")
     if is_refused(script) {
       expect result.exit_code == 2 and result.stdout == ""
       expect result.stderr.contains("paragraph 1 can't follow paragraph ")
@@ -482,6 +502,12 @@ test "so does the report with --by-ear on many more quotations" (
 ) with scenarios {
   cues = quoted.map(((number, source)) => Cue { lead: :nothing, number, source, flaw: none })
   expect_agreement(paragraphs, cues, :flush, :nothing, by_ear: true)
+}
+
+test "so does the report with --lead-in" (paragraphs: Paragraphs, quoted: List<(Number, Source)>)
+    with scenarios {
+  cues = quoted.map(((number, source)) => Cue { lead: :nothing, number, source, flaw: none })
+  expect_agreement(paragraphs, cues, :flush, :nothing, by_ear: each(false, true), lead_in: true)
 }
 
 // This is seldom drawn.

@@ -61,3 +61,18 @@ retaken = re.findall(r"^  Read: She saw “boat (\d+)” sink\.$", by_ear.stdout
 assert [int(number) for number in retaken] == sorted(targets)
 assert by_ear.stdout.count(", sentence 3: Nobody slept.\n") == PARAGRAPHS
 assert by_ear.stdout.endswith(summary.replace("moved", "moved, 3,000 by ear"))
+
+# Each retake is its paragraph's second sentence, so it gains the first, and nothing else changes.
+led_in = subprocess.run(
+    [os.environ["PROGRAM"], "--lead-in", "sheet", "script"],
+    capture_output=True,
+    encoding="utf-8",
+    timeout=120,
+)
+assert led_in.returncode == 1, led_in.stderr
+
+with open("flat", encoding="utf-8") as flat:
+    openings = [line.split("] ")[1].split(" She saw")[0] for line in flat]
+lead_in = re.compile(r"^  Lead-in: (.*)\n(?=  Read: )", re.MULTILINE)
+assert lead_in.findall(led_in.stdout) == [openings[target - 1] for target in sorted(targets)]
+assert lead_in.sub("", led_in.stdout) == result.stdout
