@@ -214,6 +214,24 @@ pub fn build(script: Script, entries: [Entry], heard: Heard? = none) -> EditList
 // The sentence to record as a run-up to the retake at `index`. No sentence is recorded twice, so a
 // retake that comes straight after another has none.
 pub fn EditList.lead_in(self, script: Script, index: Size) -> Span? {
+  require index < @retakes.size
+  spec span = @retakes[index].span
+  claim if result is some(sentence) { script.is_just_before(sentence, span) }
+
+  // The narrator never goes back over a sentence: a lead-in falls between two retakes.
+  claim if result is some(sentence) {
+    is_before(sentence, span) and (index == 0 or is_before(@retakes[index - 1].span, sentence))
+  }
+
+  // It's only left out if there's no sentence before, or the retake above has reached that one.
+  claim if result is none and not script.starts_with(span) {
+    index > 0 and any sentence: Span {
+      above = @retakes[index - 1].span
+      script.is_just_before(sentence, span)
+        and (sentence.paragraph, sentence.first) <= (above.paragraph, above.last)
+    }
+  }
+
   sentence = try script.sentence_before(@retakes[index].span)
   if index == 0 or is_before(@retakes[index - 1].span, sentence) { sentence } else { none }
 }

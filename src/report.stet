@@ -89,6 +89,16 @@ fn edit_text(each: Edit) -> Text {
 }
 
 fn lead_in_text(script: Script, lead_in: Span, retake: Span) -> Text {
+  claim result.starts_with(
+    if lead_in.paragraph == retake.paragraph {
+      "  Lead-in: "
+    } else {
+      "  Lead-in (paragraph {script.paragraphs[lead_in.paragraph].number}): "
+    }
+  )
+
+  claim result.ends_with(": {one_line(script.text_of(lead_in))}\n")
+
   number = script.paragraphs[lead_in.paragraph].number
   note = if lead_in.paragraph == retake.paragraph { "" } else { " (paragraph {number})" }
   "  Lead-in{note}: {one_line(script.text_of(lead_in))}\n"
@@ -96,6 +106,7 @@ fn lead_in_text(script: Script, lead_in: Span, retake: Span) -> Text {
 
 fn retake_text(script: Script, number: Int, retake: Retake, lead_in: Span?) -> Text {
   claim result.contains("Retake {number}: {location(script, retake.span)}\n")
+  claim if lead_in is some(span) { result.contains(lead_in_text(script, span, retake.span)) }
   claim result.contains("  Read: {one_line(script.text_of(retake.span))}\n")
   claim every each in retake.edits { result.contains(edit_text(each)) }
   claim every each in retake.edits { lists_line(result, each.cue.line) }

@@ -238,8 +238,39 @@ pub fn Paragraph.text(self) -> Text {
   @sentences.map(sentence => sentence.text).join("")
 }
 
+spec fn Paragraph.is_blank(self) -> Bool {
+  every sentence in @sentences {
+    every c in sentence.text.chars { c.is_space() or unicode.is_default_ignorable(c) }
+  }
+}
+
+pub spec fn Script.starts_with(self, span: Span) -> Bool {
+  span.first == 0 and every index, paragraph in @paragraphs {
+    if index < span.paragraph { paragraph.is_blank() }
+  }
+}
+
+// `sentence` is one whole sentence, and no text comes between it and `span`.
+pub spec fn Script.is_just_before(self, sentence: Span, span: Span) -> Bool {
+  paragraph = @paragraphs.get(sentence.paragraph) else return false
+  sentence.first == sentence.last
+    and if sentence.paragraph == span.paragraph {
+      sentence.last + 1 == span.first
+    } else {
+      sentence.paragraph < span.paragraph
+        and not paragraph.is_blank()
+        and sentence.last + 1 == paragraph.sentences.size
+        and span.first == 0
+        and every index, between in @paragraphs {
+          if sentence.paragraph < index < span.paragraph { between.is_blank() }
+        }
+    }
+}
+
 // Whether there's anything in it but spaces and unseen characters.
 fn Paragraph.has_text(self) -> Bool {
+  claim result == not @is_blank()
+
   @sentences.any(sentence => {
     sentence.text.chars.any(c => not c.is_space() and not unicode.is_default_ignorable(c))
   })
@@ -247,6 +278,10 @@ fn Paragraph.has_text(self) -> Bool {
 
 // Returns none if the span starts with the script's first sentence.
 pub fn Script.sentence_before(self, span: Span) -> Span? {
+  require span.paragraph < @paragraphs.size
+  claim (result is none) == @starts_with(span)
+  claim if result is some(sentence) { @is_just_before(sentence, span) }
+
   if span.first > 0 {
     return Span { paragraph: span.paragraph, first: span.first - 1, last: span.first - 1 }
   }
