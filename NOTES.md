@@ -44,7 +44,6 @@
 - By ear, a stray accent on one of the marks that don't count, or at the start of a sentence or a quotation, doesn't count either.
 - A quotation with nothing but the marks that don't count by ear is placed just as it is without `--by-ear`, so it can be moved to its only exact match.
 - When a stale cue has several matches by ear, each candidate runs from its first word to its last, even one that's exact.
-- By ear, the stroke in ø, ł or đ is spelling. Only what Unicode can take off a letter from a to z is an accent.
+- By ear, the stroke in ø, ł or đ is spelling, since only what Unicode can take off a letter from a to z is an accent.
 - By ear, a spaced `. . .` stands for no words. Its dots are only marks.
-- With `--lead-in`, a retake gives the sentence just before its first, unless the retake before has that sentence. At the start of a paragraph, that's the last sentence of the nearest earlier paragraph that has text.
 - In looking for a lead-in, a paragraph with only spaces and unseen characters has no text. One with only marks, such as `* * *`, has.

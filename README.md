@@ -84,6 +84,20 @@ In the first three steps, a cue whose matches need different retakes is rejected
       Cue: 2 | he went bellow | popped
       Paragraph 2 reads: The glass had fallen. He went below.
 
+## Lead-ins
+
+    tmp/main --lead-in examples/sheet.txt examples/script.txt
+
+A sentence that's recorded cold rarely matches the tone and pace around it. With `--lead-in`, a retake also gives the sentence just before its first, for the narrator to record as a run-up. That also gives the editor a choice of where to cut. It works with or without `--by-ear`.
+
+    Retake 3: Paragraph 3, sentence 2
+      Lead-in: By midnight the fog had closed in.
+      Read: The bell rang twice, and somewhere to starboard a buoy answered.
+
+- Where a retake starts its paragraph, the lead-in is the last sentence of the nearest earlier paragraph that has text, and the line names it: `Lead-in (paragraph 1): …`
+- A retake that starts with the script's first sentence has no lead-in.
+- Nor has one that comes straight after another retake, since no sentence is recorded twice. The narrator runs on from the retake above.
+
 ## What's proved, and what's tested
 
 These are proved for every run that prints its report:
@@ -96,22 +110,24 @@ These are proved for every run that prints its report:
 - **No text in the script is skipped,** apart from comments and unseen characters that start a line. Each paragraph is one line, or else each runs to a blank line.
 - **No line that could begin a paragraph is joined to the one above.** A number that starts a line inside a paragraph is always one that no paragraph could have there.
 - **A retake has the sentences that its cues quote from,** and no others. Retakes are in reading order, and no sentence is in two.
-- **The report shows** each retake's paragraph number and sentences, each correction, which cues were moved or placed by ear, and each rejection's reason and candidates.
+- **A lead-in is the one sentence just before its retake,** passing over paragraphs with no text. It comes after the end of the retake above, so it repeats nothing. With `--lead-in`, it's only left out at the script's first sentence, or where the retake above has reached that sentence.
+- **`--lead-in` never changes where a cue goes, or whether it's accepted.** The same retakes and rejections are reported with and without it.
+- **The report shows** each retake's paragraph number, sentences and any lead-in, each correction, which cues were moved or placed by ear, and each rejection's reason and candidates.
 
 **Line wrapping and quotation marks never hide a match** is proved in src/wrapping.stet, once the script has been divided into paragraphs. If a quotation has the same words and punctuation as part of a text, it matches, whatever spaces, line breaks, quotation marks, hyphens and dashes each has between them. Inside a word, either may have quotation marks, or a hyphen with a line break after it. An apostrophe between two letters is spelling, so "we'll" isn't "well".
 
 The proofs stop at these steps, which are only tested:
 
 - Folding capitals and accents, which comes before the proof about wrapping, and telling which characters are letters, digits, spaces or quotation marks, beyond the common spaces and marks.
-- Finding where sentences end, and so that a retake is a full sentence. Also that reading a paragraph a sentence at a time changes nothing about what matches, or which matches are partial.
+- Finding where sentences end, and so that a retake or a lead-in is a full sentence. Also that reading a paragraph a sentence at a time changes nothing about what matches, or which matches are partial.
 - That a match is also partial with other digits or wide marks, or with an accent or an unseen character beside the mark, and that no other match is.
 - That a space or an apostrophe keeps words apart, so that "a part" doesn't match "apart".
 - What counts as the same by ear. Both texts are respelled without their silent marks and accents, and the proofs take over from there. So that respelling is only tested, as are dividing a quotation at its dots, that every exact match is one by ear, and whether a match by ear is partial.
 - Reading CR line endings, `\|` and paragraph numbers, taking the number off a paragraph, and joining a wrapped cue's lines. A line that's indented further and has no bars is always taken as more of the cue above, even if it was meant as a cue.
 - Telling whether a script has one paragraph to a line, and that a good script isn't refused.
-- The report's wording, order, summary and numbering of retakes and sentences, which paragraph is shown when nothing matches, undoing the wrapping for display, and that nothing is printed twice.
+- The report's wording, order, summary and numbering of retakes and sentences, which paragraph is shown when nothing matches, undoing the wrapping for display, that nothing is printed twice, and that no lead-in is printed without `--lead-in`.
 
-The tests compare the whole report with a separate model, on generated scripts and sheets that include malformed cues, with and without `--by-ear`. They also run 3,000 cues against a 3 MB script, wrapped, with one paragraph to a line, and by ear, and each run takes about a second. No rule is left to a check at run time.
+The tests compare the whole report with a separate model, on generated scripts and sheets that include malformed cues, with and without `--by-ear`. They do the same for `--lead-in`, on cues that have all three fields. They also run 3,000 cues against a 3 MB script, wrapped, with one paragraph to a line, by ear, and with lead-ins, and each run takes about a second. No rule is left to a check at run time.
 
 Sentence ends are a judgment, tuned for English. When in doubt it keeps two sentences together, but an abbreviation that it doesn't know, followed by a capital, ends a sentence early. The lists are at the top of src/sentences.stet.
 
