@@ -100,35 +100,37 @@ A sentence that's recorded cold rarely matches the tone and pace around it. With
 
 ## What's proved, and what's tested
 
-These are proved for every run that prints its report:
+These are proved for every run that prints its report. They rest on some steps that are only tested, which are listed below.
 
 - **No cue is lost.** Each line of the sheet that isn't blank or a comment belongs to one cue, and each cue ends up in one retake or one rejection. The printed report names it by its line number.
 - **A cue is rejected only for a reason that's true of it,** and a well-formed one that the rules can place is accepted.
-- **Each cue in the list is in the right place.** One whose quotation is in the paragraph it names is never moved. Without `--by-ear`, a stale one is moved exactly when one passage in the whole script matches, and that match isn't partial. Otherwise it's rejected, and its candidates are all the matches. A match is partial if it starts or ends at an apostrophe between two letters of a script that has spaces, or at `,` or `.` between two of the digits 0 to 9.
-- **With `--by-ear`, each cue is placed by the first of the four steps that finds anything.** One that fits the paragraph it names, even only by ear or with words left out, is never moved. A stale one is moved only if exactly one passage matches by ear, or exactly if its quotation is nothing but marks. One that's accepted in its own paragraph without the option goes to the same place with it. An accepted cue is marked just when it has no exact match in the paragraph where it's placed.
-- **The search finds every match** for a quotation, in the text of every sentence. No match starts or ends between two letters, except in scripts such as Chinese that wrap anywhere.
+- **A cue whose quotation is in the paragraph it names is never moved,** even if that match is partial.
+- **Without `--by-ear`, a stale cue is moved if just one passage in the script matches, and that match isn't partial.** Otherwise it's rejected, with all the matches as its candidates.
+- **With `--by-ear`, each cue is placed by the first of the four steps that finds anything.**
+  - One that fits the paragraph it names, by any of the first three steps, is never moved.
+  - A stale one is moved only if just one passage matches by ear. A quotation that's nothing but marks is placed as it is without the option.
+  - One that's accepted in its own paragraph without the option goes to the same place with it.
+  - An accepted cue is marked "by ear" if it has no exact match in the paragraph where it's placed, and not otherwise.
+- **The search finds every match.** None starts or ends between two letters, except in writing such as Chinese or Korean, where a line may wrap anywhere. One that stops at the mark inside a word like "won't", or a number like "1,500" or "3.5", is partial.
+- **Line wrapping and quotation marks never hide an exact match** within a paragraph. If the words and punctuation are the same, it doesn't matter what spaces, line breaks, quotation marks, hyphens and dashes come between them. A word may also have double quotation marks inside it, or wrap after a hyphen. A single mark between two letters is spelling, so "we'll" isn't "well", and un‘real’ isn't "unreal".
 - **No text in the script is skipped,** apart from comments and unseen characters that start a line. Each paragraph is one line, or else each runs to a blank line.
-- **No line that could begin a paragraph is joined to the one above.** A number that starts a line inside a paragraph is always one that no paragraph could have there.
-- **A retake has the sentences that its cues quote from,** and no others. Retakes are in reading order, and no sentence is in two.
-- **A lead-in is the one sentence just before its retake,** passing over paragraphs with no text. It comes after the end of the retake above, so it repeats nothing. With `--lead-in`, it's only left out at the script's first sentence, or where the retake above has reached that sentence.
-- **`--lead-in` never changes where a cue goes, or whether it's accepted.** The same retakes and rejections are reported with and without it.
+- **No line that could begin a paragraph is joined to the one above.** That means a line that starts, with no indent, with a number in brackets that a paragraph could have there.
+- **A retake has the sentences that its cues quote from,** and no others. Retakes are sorted into reading order, and no sentence is in two.
+- **A lead-in is the one sentence just before its retake,** passing over paragraphs with no text. It's never a sentence of another retake. With `--lead-in`, it's only left out at the script's first sentence, or straight after another retake.
+- **`--lead-in` never changes where a cue goes, or whether it's accepted.**
 - **The report shows** each retake's paragraph number, sentences and any lead-in, each correction, which cues were moved or placed by ear, and each rejection's reason and candidates.
 
-**Line wrapping and quotation marks never hide a match** is proved in src/wrapping.stet, once the script has been divided into paragraphs. If a quotation has the same words and punctuation as part of a text, it matches, whatever spaces, line breaks, quotation marks, hyphens and dashes each has between them. Inside a word, either may have quotation marks, or a hyphen with a line break after it. An apostrophe between two letters is spelling, so "we'll" isn't "well".
+These steps are only tested:
 
-The proofs stop at these steps, which are only tested:
-
-- Folding capitals and accents, which comes before the proof about wrapping, and telling which characters are letters, digits, spaces or quotation marks, beyond the common spaces and marks.
-- Finding where sentences end, and so that a retake or a lead-in is a full sentence. Also that reading a paragraph a sentence at a time changes nothing about what matches, or which matches are partial.
-- That a match is also partial with other digits or wide marks, or with an accent or an unseen character beside the mark, and that no other match is.
-- That a space or an apostrophe keeps words apart, so that "a part" doesn't match "apart".
-- What counts as the same by ear. Both texts are respelled without their silent marks and accents, and the proofs take over from there. So that respelling is only tested, as are dividing a quotation at its dots, that every exact match is one by ear, and whether a match by ear is partial.
-- Reading CR line endings, `\|` and paragraph numbers, taking the number off a paragraph, and joining a wrapped cue's lines. A line that's indented further and has no bars is always taken as more of the cue above, even if it was meant as a cue.
-- Telling whether a script has one paragraph to a line, and that a good script isn't refused.
-- The report's wording, order, summary and numbering of retakes and sentences, which paragraph is shown when nothing matches, undoing the wrapping for display, that nothing is printed twice, and that no lead-in is printed without `--lead-in`.
+- **Finding where sentences end.** In the rules above, a sentence is whatever the program takes for one. That can be part of a real sentence, or several, as the end of this page explains. It's also only tested that dividing a paragraph into sentences doesn't change its matches.
+- **Reading the files.** That covers Windows and old Mac line endings, paragraph numbers, the fields of a cue that has a backslash, and joining a wrapped cue's lines. It also covers telling whether a script has one paragraph to a line, and that a good script isn't refused. A line with no bars that's indented past the cue above is always taken as more of that cue, even if it was meant as a new one.
+- **Comparing characters.** That covers ignoring capitals and how an accent was typed, and telling which characters are letters, digits, or less common spaces and quotation marks. It also covers keeping words apart at a space or an apostrophe, so that "a part" doesn't match "apart".
+- **Which other matches are partial.** Those with digits other than 0 to 9, wide marks, or an accent or an unseen character beside the mark should be, and a whole match shouldn't.
+- **What counts as the same by ear.** That covers which marks and accents are ignored, dividing a quotation at its dots, whether a match by ear is partial, and that every exact match is also one by ear.
+- **Laying out the report.** That covers its wording, its summary, the numbers of retakes and sentences, and putting wrapped text on one line without losing any. It also covers printing everything in order, and nothing extra, such as a retake twice or a lead-in without `--lead-in`.
 
 The tests compare the whole report with a separate model, on generated scripts and sheets that include malformed cues, with and without `--by-ear`. They do the same for `--lead-in`, on cues that have all three fields. They also run 3,000 cues against a 3 MB script, wrapped, with one paragraph to a line, by ear, and with lead-ins, and each run takes about a second. No rule is left to a check at run time.
 
-Sentence ends are a judgment, tuned for English. When in doubt it keeps two sentences together, but an abbreviation that it doesn't know, followed by a capital, ends a sentence early. The lists are at the top of src/sentences.stet.
+Sentence ends are a judgment, tuned for English. When in doubt the program keeps sentences together, as it does where a footnote mark follows the stop. But an abbreviation that it doesn't know, followed by a capital, ends a sentence early. The ones it knows are at the top of src/sentences.stet. A `!` or `?` before a capital also ends a sentence early inside brackets or between dashes, which is an open bug in [REVIEWS.md](REVIEWS.md).
 
 A speech runs from “ to the next ”, or between straight double marks, paired in order within the paragraph. No stop inside it ends a sentence if that sentence has a word before the opening mark, and the first word after the closing mark, in the same paragraph, begins with a lowercase letter. So `She shouted “Stop! Thief!” and ran.` is one sentence. All other speech is divided at its stops, so that long speeches give short retakes. That includes speech in single marks, and speech that's never closed, so a retake from `She shouted ‘Stop! Thief!’ and ran.` is cut short.
