@@ -273,3 +273,44 @@ test "a sentence that's retaken isn't recorded again as a lead-in" with scenario
 
   expect_run("--lead-in ", cues, script, CommandResult { stdout })
 }
+
+test "a stop inside an aside cuts neither a retake nor a lead-in" with scenarios {
+  script = """
+    [1] The captain (God help him! He was
+    only twenty) went below.
+
+    [2] She left [it was late (why? Nobody knew). Nobody cared] and slept. Tom ran.
+
+    [3] The wind rose. He hid (it was dark. Nobody saw). Anna sang.
+    """
+
+  cues = """
+    1 | The captain | flat
+    2 | Tom ran | rushed
+    3 | Nobody saw | click
+    """
+
+  stdout = """
+    Retake 1: Paragraph 1, sentence 1
+      Read: The captain (God help him! He was only twenty) went below.
+      Line 1: The captain
+        Fix: flat
+
+    Retake 2: Paragraph 2, sentence 2
+      Lead-in: She left [it was late (why? Nobody knew). Nobody cared] and slept.
+      Read: Tom ran.
+      Line 2: Tom ran
+        Fix: rushed
+
+    Retake 3: Paragraph 3, sentence 2
+      Lead-in: The wind rose.
+      Read: He hid (it was dark. Nobody saw).
+      Line 3: Nobody saw
+        Fix: click
+
+    3 cues: 3 accepted (0 moved) in 3 retakes, 0 rejected
+
+    """
+
+  expect_run("--lead-in ", cues, script, CommandResult { stdout })
+}

@@ -325,3 +325,50 @@ test "other speech is still divided into short retakes" with scenarios {
 
   expect_run(cues, script_text, CommandResult { stdout })
 }
+
+test "an aside may still open or end a sentence, and dashes and unclosed brackets make none"
+    with scenarios {
+  script_text = """
+    [1] (It was late. Nobody cared.) Tom ran.
+
+    [2] He hid (it was dark. Anna sang.
+
+    [3] He stopped—too soon. She fled—fast.
+
+    [4] She left (it was cold. Rain fell.) Ben stayed.
+    """
+
+  cues = """
+    1 | Nobody cared | flat
+    2 | Anna sang | rushed
+    3 | She fled | click
+    4 | She left | popped
+    """
+
+  stdout = """
+    Retake 1: Paragraph 1, sentence 2
+      Read: Nobody cared.)
+      Line 1: Nobody cared
+        Fix: flat
+
+    Retake 2: Paragraph 2, sentence 2
+      Read: Anna sang.
+      Line 2: Anna sang
+        Fix: rushed
+
+    Retake 3: Paragraph 3, sentence 2
+      Read: She fled—fast.
+      Line 3: She fled
+        Fix: click
+
+    Retake 4: Paragraph 4, sentence 1
+      Read: She left (it was cold. Rain fell.)
+      Line 4: She left
+        Fix: popped
+
+    4 cues: 4 accepted (0 moved) in 4 retakes, 0 rejected
+
+    """
+
+  expect_run(cues, script_text, CommandResult { stdout })
+}
