@@ -211,23 +211,49 @@ fn modeled_speeches(chars: [Char]) -> List<(Int, Int)> {
   found
 }
 
+// An aside runs from a bracket to the first place where as many of its shape have closed as opened.
+fn modeled_asides(chars: [Char]) -> List<(Int, Int)> {
+  var found = List<(Int, Int)>()
+  for open, opener in chars {
+    if opener is not '(' | '[' { continue }
+
+    closer = if opener == '(' { ')' } else { ']' }
+    for close in open..chars.size {
+      inside = chars[open..close + 1]
+      if inside.count(c => c == opener) == inside.count(c => c == closer) {
+        found.push((open, close))
+        break
+      }
+    }
+  }
+
+  found
+}
+
 fn is_in_word(c: Char) -> Bool { c is 'a'..='z' | 'A'..='Z' | '0'..='9' }
 
-// Speech in single marks is divided at every stop that can end a sentence. The model starts from
-// those places, and passes over the ones that README.md says are inside a sentence.
+// Text in single marks or braces is divided at every stop that can end a sentence. The model starts
+// from those places, and passes over the ones that README.md says are inside a sentence.
 fn modeled_split(paragraph: Str) -> List<Text> {
   chars = paragraph.char_list()
+  asides = modeled_asides(chars)
   var found = List<Text>(), start = 0, end = 0
-  for piece in split(paragraph.replace("“", "‘").replace("”", "’").replace("\"", "'")) {
+  single = paragraph.replace("“", "‘").replace("”", "’").replace("\"", "'")
+  braced = single.replace("(", `{`).replace("[", `{`).replace(")", `}`).replace("]", `}`)
+  for piece in split(braced) {
     end += piece.char_count()
     stop = chars[..end].find_last_where(c => c is '.' | '!') else 0
-    goes_on = modeled_speeches(chars).any(((open, close)) => {
+    is_in_speech = modeled_speeches(chars).any(((open, close)) => {
       start <= open < stop < close
         and chars[start..open].any(is_in_word)
         and chars[close..].first_where(is_in_word) is some('a'..='z')
     })
 
-    if end == chars.size or not goes_on {
+    is_in_aside = asides.any(((open, close)) => {
+      start <= open < end <= close and chars[start..open].any(is_in_word)
+    })
+
+    if end == chars.size or not (is_in_speech or is_in_aside) {
       found.push(chars[start..end].map(c => "{c}").join(""))
       start = end
     }
@@ -238,5 +264,21 @@ fn modeled_split(paragraph: Str) -> List<Text> {
 
 test "any mix of words, stops and double marks is divided as the model says" (tokens: List<Token>) {
   paragraph = tokens.map(token => token.text).join("")
+  expect split(paragraph).map(sentence => Text(sentence)) == modeled_split(paragraph)
+}
+
+table Bracket  | text: Str {
+  round        | " ("
+  round_close  | ")"
+  square       | "["
+  square_close | "]"
+  spaced_close | "\n)"
+}
+
+type Run = List<Token> where it.size <= 4
+
+test "and so is any mix of those with brackets" (runs: List<(Run, Bracket)>) {
+  paragraph =
+    runs.map(((run, bracket)) => run.map(token => token.text).join("") + bracket.text).join("")
   expect split(paragraph).map(sentence => Text(sentence)) == modeled_split(paragraph)
 }
