@@ -16,6 +16,7 @@
 10. `--by-ear` never changes where a cue goes that's accepted in its own paragraph without it.
 11. A lead-in is always the whole sentence that comes just before its retake in the script.
 12. `--lead-in` never changes where a cue goes, or whether it's accepted.
+13. A retake or lead-in never starts or stops inside a bracketed aside in the middle of a sentence.
 
 ## Other rules
 - A quotation that's repeated in different sentences of its own paragraph is rejected, with its candidates. If every appearance needs the same retake, it's accepted.
@@ -36,6 +37,7 @@
 - Lines end at LF, CR LF or CR. Other line separators, such as U+2028, count as spaces, and a line with text after one is never a comment.
 - A cue that isn't UTF-8, or has an empty quotation or correction, is rejected alone. A fault in the script stops the run with no list, because text that was skipped could hold a second match.
 - Every “ opens a speech, even inside another, and curly and straight marks are paired separately. A number counts as a word before or after a speech.
+- Round and square brackets are paired separately, and their wide forms count. A number counts as a word before an aside.
 - A retake lists its cues in the order of their places in the script, and then of the sheet. An exact match's place is that of its first word or punctuation mark, and any other's is that of its first word. Duplicate and conflicting cues are all kept, for the editor to settle.
 - Rejections follow the retakes, in the sheet's order.
 - Control characters and direction marks in either file are printed as U+FFFD.

@@ -29,8 +29,26 @@ fn word_list(text: Str) -> List<Text> { text.words().map(word => Text(word)) }
 // ` she said`.
 type Ending { before: Str, stops: Str, closers: Str, after: Str }
 
-// Where a speech's two quotation marks are in its paragraph.
-type Speech { open: Size, close: Size }
+// Where a speech's two quotation marks, or an aside's two brackets, are in their paragraph.
+type Pair { open: Size, close: Size }
+
+// Follows the pairs that open as a sentence is read. All that have opened are closed by `end`.
+type PairTracker { ahead: [Pair], end: Size = 0 }
+
+// `pairs` are in the order that they open. Those that open before `first_word` don't count.
+fn PairTracker.new(pairs: [Pair], first_word: Size) -> PairTracker {
+  PairTracker { ahead: pairs[pairs.partition_point(pair => pair.open < first_word)..] }
+}
+
+// Reads on to `at`, and returns whether a cut there would divide a pair.
+fn PairTracker.is_open_at(edit self, at: Size) -> Bool {
+  while @ahead.first() is some(pair) and pair.open < at {
+    @end = max(@end, pair.close + 1)
+    @ahead = @ahead[1..]
+  }
+
+  at < @end
+}
 
 // Chinese and Japanese have no space after these.
 fn is_wide_stop(c: Char) -> Bool { c is '。' | '！' | '？' }
@@ -122,18 +140,18 @@ fn skip_closers(text: Str, is_wide: Bool) -> Str {
 }
 
 // Finds the speeches in double marks whose next word is in lowercase, in the order that they open.
-fn speeches_before_lowercase(paragraph: Str) -> List<Speech> {
-  var found = List<Speech>(), awaiting_word = List<Speech>()
+fn speeches_before_lowercase(paragraph: Str) -> List<Pair> {
+  var found = List<Pair>(), awaiting_word = List<Pair>()
   var open_curly = List<Size>(), open_straight: Size? = none
   for (at, c) in unicode.char_indices(paragraph) {
     if c == '“' {
       open_curly.push(at)
     } else if c == '”' {
-      for open in open_curly { awaiting_word.push(Speech { open, close: at }) }
+      for open in open_curly { awaiting_word.push(Pair { open, close: at }) }
       open_curly.clear()
     } else if c == '"' {
       match open_straight.take() {
-        some(open) => awaiting_word.push(Speech { open, close: at })
+        some(open) => awaiting_word.push(Pair { open, close: at })
         none => open_straight = at
       }
     } else if not awaiting_word.is_empty()
@@ -147,22 +165,33 @@ fn speeches_before_lowercase(paragraph: Str) -> List<Speech> {
   found.sorted_by(speech => speech.open)
 }
 
-// Returns the size of the sentence at `start`. It goes on through any of `speeches` that opens
-// after its first word.
-fn sentence_size(paragraph: Str, start: Size, speeches: [Speech]) -> Size {
+// Finds the pairs of round and of square brackets, in the order that they open. Each shape is
+// paired separately, so that a stray bracket can't undo a pair of the other shape.
+fn bracketed_asides(paragraph: Str) -> List<Pair> {
+  var found = List<Pair>(), open_round = List<Size>(), open_square = List<Size>()
+  for (at, c) in unicode.char_indices(paragraph) {
+    match c {
+      '(' | '（' => open_round.push(at)
+      '[' | '［' => open_square.push(at)
+      ')' | '）' => if open_round.pop() is some(open) { found.push(Pair { open, close: at }) }
+      ']' | '］' => if open_square.pop() is some(open) { found.push(Pair { open, close: at }) }
+      else => {}
+    }
+  }
+
+  found.sorted_by(aside => aside.open)
+}
+
+// Returns the size of the sentence at `start`. It goes on through any of `speeches` or `asides`
+// that opens after its first word.
+fn sentence_size(paragraph: Str, start: Size, speeches: [Pair], asides: [Pair]) -> Size {
   text = paragraph[start..]
   first_word = start + unicode.split_prefix_where(text, c => not is_alphanumeric(c)).0.size
-  var next_speech = speeches.partition_point(speech => speech.open < first_word), speech_end = 0
+  var speech = PairTracker(speeches, first_word), aside = PairTracker(asides, first_word)
   var rest = text
   loop {
     (_, from_stops) = unicode.split_prefix_where(rest, c => not is_stop(c))
     if from_stops.is_empty() { return text.size }
-
-    stop = paragraph.size - from_stops.size
-    while speeches.get(next_speech) is some(speech) and speech.open < stop {
-      speech_end = max(speech_end, speech.close)
-      next_speech += 1
-    }
 
     (stops, from_closers) = unicode.split_prefix_where(from_stops, is_stop)
     rest = skip_closers(from_closers, stops.chars.any(is_wide_stop))
@@ -173,7 +202,10 @@ fn sentence_size(paragraph: Str, start: Size, speeches: [Speech]) -> Size {
       after: rest,
     }
 
-    if speech_end <= stop and ending.ends_sentence() { return text.size - rest.size }
+    // An aside may close along with its sentence, so it's only tested after the closers.
+    (stop, end) = (paragraph.size - from_stops.size, paragraph.size - rest.size)
+    if speech.is_open_at(stop) or aside.is_open_at(end) { continue }
+    if ending.ends_sentence() { return end - start }
   }
 }
 
@@ -182,9 +214,10 @@ pub fn split(paragraph: Str) -> List<Str> {
   claim result.flat_map(sentence => sentence.bytes) == paragraph.bytes
 
   speeches = speeches_before_lowercase(paragraph)
+  asides = bracketed_asides(paragraph)
   var sentences = List<Str>(), rest = paragraph
   while not rest.is_empty() {
-    size = sentence_size(paragraph, paragraph.size - rest.size, speeches)
+    size = sentence_size(paragraph, paragraph.size - rest.size, speeches, asides)
     sentences.push(rest[..size])
     rest = rest[size..]
   }

@@ -70,6 +70,25 @@ test "any other speech is" {
   )
 }
 
+test "an aside in the middle of a sentence isn't divided" {
+  expect splits_at_bars(
+    each(
+      "He hid (it was dark [very dark.] Nobody saw) and slept.| Ben sat.",
+      "He hid (it was [dark. Nobody saw) and slept.",
+      "He hid (it was dark.| Anna sang (why? Nobody knew) all night.",
+      "(It was late.| Tom [who? Nobody knew] ran.)| Ben sat.",
+      "She left ( it was cold. Rain fell. )| Ben stayed.",
+      "船长（天哪！他才二十岁）走了。|下雨了。",
+    )
+  )
+}
+
+test "one between dashes is, and so is a name that has a stop" {
+  expect splits_at_bars(
+    each("The captain—God help him!| I never liked him—went below.", "She joined Yahoo!| Japan.")
+  )
+}
+
 test "a closing mark with a space before it stays with its sentence" {
   expect splits_at_bars(
     each(
