@@ -406,3 +406,37 @@ test "when nothing matches, the named paragraph is shown if it exists and has te
 
   expect_run("--by-ear ", cues, script, CommandResult { exit_code: 1, stdout })
 }
+
+test "by ear too, a stale cue isn't moved into a time or a fraction" with scenarios {
+  script = """
+    [1] Nobody slept.
+
+    [2] We left at 10:30 sharp. Add 1/2 cup of milk. She counted: 40 sheep.
+    """
+
+  cues = """
+    1 | 30, sharp | flat
+    1 | Add 1 | click
+    1 | 1030 sharp | rushed
+    """
+
+  stdout = """
+    Retake 1: Paragraph 2, sentence 1
+      Read: We left at 10:30 sharp.
+      Line 3 (moved from paragraph 1, by ear): 1030 sharp
+        Fix: rushed
+
+    Rejected line 1: the quotation isn't in paragraph 1, and the only match is part of a longer word or number
+      Cue: 1 | 30, sharp | flat
+      Paragraph 2, sentence 1: We left at 10:30 sharp.
+
+    Rejected line 2: the quotation isn't in paragraph 1, and the only match is part of a longer word or number
+      Cue: 1 | Add 1 | click
+      Paragraph 2, sentence 2: Add 1/2 cup of milk.
+
+    3 cues: 1 accepted (1 moved, 1 by ear) in 1 retake, 2 rejected
+
+    """
+
+  expect_run("--by-ear ", cues, script, CommandResult { exit_code: 1, stdout })
+}

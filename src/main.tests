@@ -372,3 +372,48 @@ test "an aside may still open or end a sentence, and dashes and unclosed bracket
 
   expect_run(cues, script_text, CommandResult { stdout })
 }
+
+test "a stale cue isn't moved into a time or a fraction" with scenarios {
+  script_text = """
+    [1] Nobody slept.
+
+    [2] We left at 10:30 sharp. Add 1/2 cup of milk. She counted: 40 sheep.
+    """
+
+  cues = """
+    1 | 30 sharp | flat
+    1 | left at 10 | rushed
+    1 | 2 cup | click
+    2 | 30 sharp | popped
+    1 | 40 sheep | hiss
+    """
+
+  stdout = """
+    Retake 1: Paragraph 2, sentence 1
+      Read: We left at 10:30 sharp.
+      Line 4: 30 sharp
+        Fix: popped
+
+    Retake 2: Paragraph 2, sentence 3
+      Read: She counted: 40 sheep.
+      Line 5 (moved from paragraph 1): 40 sheep
+        Fix: hiss
+
+    Rejected line 1: the quotation isn't in paragraph 1, and the only match is part of a longer word or number
+      Cue: 1 | 30 sharp | flat
+      Paragraph 2, sentence 1: We left at 10:30 sharp.
+
+    Rejected line 2: the quotation isn't in paragraph 1, and the only match is part of a longer word or number
+      Cue: 1 | left at 10 | rushed
+      Paragraph 2, sentence 1: We left at 10:30 sharp.
+
+    Rejected line 3: the quotation isn't in paragraph 1, and the only match is part of a longer word or number
+      Cue: 1 | 2 cup | click
+      Paragraph 2, sentence 2: Add 1/2 cup of milk.
+
+    5 cues: 2 accepted (1 moved) in 2 retakes, 3 rejected
+
+    """
+
+  expect_run(cues, script_text, CommandResult { exit_code: 1, stdout })
+}
