@@ -21,6 +21,10 @@ table Word | text: Str {
   cats     | "cats"
   digits   | "2500"
   dots     | "..."
+  ratio    | "2:500"
+  colon    | ":"
+  fraction | "2/500"
+  slash    | "/"
 }
 
 // A match may start or end between these, and then it's partial.
@@ -28,15 +32,17 @@ fn Word.parts(self) -> List<Word> {
   match self {
     :owner => [:cat, :s]
     :amount => [:two, :comma, :hundreds]
+    :ratio => [:two, :colon, :hundreds]
+    :fraction => [:two, :slash, :hundreds]
     :dots => [:stop, :stop, :stop]
     else => [self]
   }
 }
 
-// What a word's parts sound like. Scripts only have "s" in "cat’s", and "2" in "2,500".
+// What a word's parts sound like. Scripts only have "s" in "cat’s", and "2" in a longer number.
 fn Word.sounds(self) -> List<Word> {
   @parts().flat_map(part => match part {
-    :stop | :comma => List<Word>()
+    :stop | :comma | :colon => List<Word>()
     :accented => [:cat]
     :cats => [:cat, :s]
     :digits => [:two, :hundreds]
@@ -54,7 +60,8 @@ table Style | before: Str | hyphen: Str | after: Str {
 }
 
 type Noun = Word
-  where it is :cat | :scat | :compound | :note | :owner | :amount | :hundreds | :accented
+  where it is :cat | :scat | :compound | :note | :owner | :amount | :hundreds | :accented | :ratio
+    | :fraction
 
 type Sentence = List<(Noun, Style)> where 1 <= it.size <= 3
 type Paragraph = List<Sentence> where it.size <= 3
@@ -75,7 +82,7 @@ fn Slip.typed(self, word: Word) -> Word? {
     (:left_out, _) => :dots
     (:as_heard, :stop) => none
     (:as_heard, :owner) => :cats
-    (:as_heard, :amount) => :digits
+    (:as_heard, :amount | :ratio) => :digits
     (:as_heard, :accented) => :cat
     (:as_heard, :cat) => :accented
     else => word

@@ -75,6 +75,11 @@ table Link     | text: Str         | ties: Class? {
   stop         | "."               | :digit
   wide_comma   | "，"              | :digit
   wide_stop    | "．"              | :digit
+  colon        | ":"               | :digit
+  slash        | "/"               | :digit
+  wide_colon   | "："              | :digit
+  wide_slash   | "\u{ff0f}"        | :digit
+  fraction     | "\u{2044}"        | :digit
   space        | " "               | none
   closing_mark | "’ "              | none
   opening_mark | "\n‘"             | none
@@ -83,7 +88,8 @@ table Link     | text: Str         | ties: Class? {
   quoted_comma | ",”"              | none
   spaced_stop  | " ."              | none
   ellipsis     | "…"               | none
-  colon        | ":"               | none
+  list_colon   | ": "              | none
+  spaced_slash | " / "             | none
   hyphen       | "-"               | none
 }
 

@@ -151,7 +151,7 @@ pub proof fn words_match_whole(
   first_joint(:word, after)
 }
 
-// A match that starts or ends beside the mark in "won't" or "1,500" is partial.
+// A match that starts or ends beside the mark in "won't", "1,500", "10:30" or "1/2" is partial.
 pub proof fn tied_words_match_partly(
   text: Str,
   quotation: Wording,
@@ -163,7 +163,7 @@ pub proof fn tied_words_match_partly(
 ) {
   require folded(text).char_list() == before + [left, mark] + after, not after.is_empty()
   require (is_letter(left) and characters.kind(mark) is :apostrophe and is_letter(after[0]))
-    or (left is '0'..='9' and mark is ',' | '.' and after[0] is '0'..='9')
+    or (left is '0'..='9' and mark is ',' | '.' | ':' | '/' and after[0] is '0'..='9')
   require at + quotation.bytes.size <= bytes_for(text).size
 
   spec sides = [bytes_of(before + [left]).size, bytes_of(before + [left, mark]).size]
