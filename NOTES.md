@@ -6,7 +6,7 @@
 ## Rules that must always hold
 1. No cue is lost. Each one, however malformed, is in the edit list or is rejected with its line number and a reason, and never both.
 2. A cue whose quotation is still in the paragraph it names is never moved.
-3. A stale cue is moved only when exactly one passage matches, and never to a partial match. If several match, it's rejected and I see them all.
+3. A stale cue is moved only when exactly one passage matches, and never to a partial match, including part of a time or a fraction. If several match, it's rejected and I see them all.
 4. Line wrapping and quotation marks never hide a match, except that a script whose only wrapping comes just before numbers in brackets is read as one paragraph to a line.
 5. A retake shows the whole of every sentence that its cues quote from.
 6. The edit list is in reading order, and the narrator never records a sentence twice.
@@ -25,7 +25,7 @@
 - A word can't wrap without a hyphen: "le" and "ft" on two lines don't match "left".
 - A line with no bars that's indented past its cue continues it, even if it starts with a number. So does text after a line separator such as U+2028.
 - A cue that names a paragraph which the script doesn't have is stale, like any other.
-- In telling whether a match is partial, accents and unseen characters are passed over, and wide digits, commas and full stops count. A digit isn't a letter, so "1990" is whole in "1990's". A single mark between two characters of a script such as Chinese is a quotation mark.
+- In telling whether a match is partial, accents and unseen characters are passed over, and wide digits and marks count, as does the fraction slash U+2044. A digit isn't a letter, so "1990" is whole in "1990's". A single mark between two characters of a script such as Chinese is a quotation mark.
 - A match that stops at a hyphen, wrapped or not, isn't partial.
 - Two matches in one sentence are two passages, so a stale cue that has them is rejected.
 - A line that starts with `# ` directly below a paragraph's line is text, so a script that has one isn't read as one paragraph to a line.

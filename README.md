@@ -46,7 +46,7 @@ Each cue has those three fields. To continue a cue, indent the next line further
 
 A quotation matches whole words within one paragraph, though a hyphen, an apostrophe or other punctuation divides words. Line wrapping, quotation marks, dashes and capitals make no difference, but accents and other punctuation do. Cues in the same sentence share one retake, and a quotation that runs across sentences joins them into one.
 
-A match is partial if it starts or ends at an apostrophe between two letters, as "She won" does in "She won't", or at a comma or full stop between two digits, as "500 men" does in "1,500 men". A stale cue whose only match is partial is rejected, with that passage as its candidate. Otherwise a partial match counts like any other, so "Niamh" is accepted where its own paragraph has "Niamh's".
+A match is partial if it starts or ends at an apostrophe between two letters, as "She won" does in "She won't", or at a comma, full stop, colon or slash between two digits, as "500 men" does in "1,500 men", "30 sharp" in "10:30 sharp" and "2 cup" in "1/2 cup". A stale cue whose only match is partial is rejected, with that passage as its candidate. Otherwise a partial match counts like any other, so "Niamh" is accepted where its own paragraph has "Niamh's".
 
 A match that stops at a hyphen, wrapped or not, isn't partial, since a hyphen that wrapping put in can't be told from the one in "well-known". So a stale "happy" can be moved to "un-" and "happy" on two lines.
 
@@ -111,7 +111,7 @@ These are proved for every run that prints its report. They rest on some steps t
   - A stale one is moved only if just one passage matches by ear. A quotation that's nothing but marks is placed as it is without the option.
   - One that's accepted in its own paragraph without the option goes to the same place with it.
   - An accepted cue is marked "by ear" if it has no exact match in the paragraph where it's placed, and not otherwise.
-- **The search finds every match.** None starts or ends between two letters, except in writing such as Chinese or Korean, where a line may wrap anywhere. One that stops at the mark inside a word like "won't", or a number like "1,500" or "3.5", is partial.
+- **The search finds every match.** None starts or ends between two letters, except in writing such as Chinese or Korean, where a line may wrap anywhere. One that stops at the mark inside a word like "won't", or a number like "1,500", "3.5", "10:30" or "1/2", is partial.
 - **Line wrapping and quotation marks never hide an exact match** within a paragraph. If the words and punctuation are the same, it doesn't matter what spaces, line breaks, quotation marks, hyphens and dashes come between them. A word may also have double quotation marks inside it, or wrap after a hyphen. A single mark between two letters is spelling, so "we'll" isn't "well", and un‘real’ isn't "unreal".
 - **No text in the script is skipped,** apart from comments and unseen characters that start a line. Each paragraph is one line, or else each runs to a blank line.
 - **No line that could begin a paragraph is joined to the one above.** That means a line that starts, with no indent, with a number in brackets that a paragraph could have there.
@@ -125,7 +125,7 @@ These steps are only tested:
 - **Finding where sentences end.** In the rules above, a sentence is whatever the program takes for one. That can be part of a real sentence, or several, as the end of this page explains. It's also only tested that dividing a paragraph into sentences doesn't change its matches.
 - **Reading the files.** That covers Windows and old Mac line endings, paragraph numbers, the fields of a cue that has a backslash, and joining a wrapped cue's lines. It also covers telling whether a script has one paragraph to a line, and that a good script isn't refused. A line with no bars that's indented past the cue above is always taken as more of that cue, even if it was meant as a new one.
 - **Comparing characters.** That covers ignoring capitals and how an accent was typed, and telling which characters are letters, digits, or less common spaces and quotation marks. It also covers keeping words apart at a space or an apostrophe, so that "a part" doesn't match "apart".
-- **Which other matches are partial.** Those with digits other than 0 to 9, wide marks, or an accent or an unseen character beside the mark should be, and a whole match shouldn't.
+- **Which other matches are partial.** Those with digits other than 0 to 9, wide marks, a typeset fraction's slash, or an accent or an unseen character beside the mark should be, and a whole match shouldn't.
 - **What counts as the same by ear.** That covers which marks and accents are ignored, dividing a quotation at its dots, whether a match by ear is partial, and that every exact match is also one by ear.
 - **Laying out the report.** That covers its wording, its summary, the numbers of retakes and sentences, and putting wrapped text on one line without losing any. It also covers printing everything in order, and nothing extra, such as a retake twice or a lead-in without `--lead-in`.
 

@@ -1,12 +1,15 @@
 // Finds the marks that tie a word or a number together: an apostrophe between two letters, as in
-// "won't", and a comma or a full stop between two digits, as in "1,500".
+// "won't", and a separator between two digits, as in "1,500", "3.5", "10:30" or "1/2".
 import unicode
 import ./characters { Kind }
 
 // The last that was read of a text.
 pub type Tail = letter | letter_and_apostrophe | digit | digit_and_separator | other
 
-pub fn is_separator(c: Char) -> Bool { c is ',' | '.' | '，' | '．' }
+// These are the four marks, their wide forms, and the slash of a typeset fraction.
+pub fn is_separator(c: Char) -> Bool {
+  c is ',' | '.' | ':' | '/' | '，' | '．' | '：' | '\u{ff0f}' | '\u{2044}'
+}
 
 // `kind` is that of `c`, which the caller already has.
 pub fn Tail.after(self, c: Char, kind: Kind) -> Tail {
