@@ -314,3 +314,35 @@ test "a stop inside an aside cuts neither a retake nor a lead-in" with scenarios
 
   expect_run("--lead-in ", cues, script, CommandResult { stdout })
 }
+
+test "an abbreviation in italics cuts neither a retake nor a lead-in" with scenarios {
+  script = """
+    [1] She cited Roe _v_. Wade twice. Nobody spoke.
+
+    [2] She read _Emma_. Tom met **Dr**. Hale on _H.M.S_. Beagle today.
+    """
+
+  cues = """
+    1 | Nobody spoke | flat
+    2 | Tom met | rushed
+    """
+
+  stdout = """
+    Retake 1: Paragraph 1, sentence 2
+      Lead-in: She cited Roe _v_. Wade twice.
+      Read: Nobody spoke.
+      Line 1: Nobody spoke
+        Fix: flat
+
+    Retake 2: Paragraph 2, sentence 2
+      Lead-in: She read _Emma_.
+      Read: Tom met **Dr**. Hale on _H.M.S_. Beagle today.
+      Line 2: Tom met
+        Fix: rushed
+
+    2 cues: 2 accepted (0 moved) in 2 retakes, 0 rejected
+
+    """
+
+  expect_run("--lead-in ", cues, script, CommandResult { stdout })
+}
