@@ -301,3 +301,27 @@ test "and so is any mix of those with brackets" (runs: List<(Run, Bracket)>) {
     runs.map(((run, bracket)) => run.map(token => token.text).join("") + bracket.text).join("")
   expect split(paragraph).map(sentence => Text(sentence)) == modeled_split(paragraph)
 }
+
+// Each of these is treated in its own way, before a full stop or after one.
+table Word     | text: Str {
+  title        | "Dr"
+  dotted_title | "e.g"
+  broken_title | "Mes-\nsrs"
+  abbreviation | "St"
+  initial      | "É"
+  initials     | "H.M.S"
+  proper       | "Emma"
+  opening      | "The"
+  lowercase    | "ran"
+  one          | "1"
+  two          | "2"
+}
+
+test "no mix of `_` and `*` between words and their full stops changes the sentences" (
+  words: List<Word>,
+) {
+  (marks, closer) = (each("_", "*", "**", "_**"), each("", "”"))
+  plain = words.map(word => " {word.text}.{closer}").join("")
+  marked = plain.replace(".{closer} ", "{marks}.{closer} ")
+  expect split(marked).join("|").replace(marks, "") == split(plain).join("|")
+}
