@@ -23,6 +23,9 @@ const abbreviations = Set.of(
 const opening_words =
   Set.of(word_list("He She It We You They His Her The This That There Then But And When What"))
 
+// These mark italics or bold, and may come between a word and its stop.
+const emphasis = ascii_set("_*")
+
 fn word_list(text: Str) -> List<Text> { text.words().map(word => Text(word)) }
 
 // A place where a sentence might end. In `"Stop!" she said`, the fields hold `"Stop`, `!`, `"` and
@@ -68,7 +71,7 @@ fn split_last_word(text: Str) -> (Str, Str) {
 
 // The ways to read the word before the stop. It's the last part of "ex-Gov", but all of "Mes-srs".
 fn Ending.last_words(self) -> List<Text> {
-  (start, word) = split_last_word(@before)
+  (start, word) = split_last_word(@before.trim_end_chars(emphasis))
   (line, _) = unicode.split_suffix_where(start, c => c.is_space())
   (head, breaks) = unicode.split_suffix_where(line, is_break)
   if breaks.is_empty() { return [unicode.nfc(word)] }

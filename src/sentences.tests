@@ -13,6 +13,7 @@ test "a stop, a question mark or an exclamation mark ends a sentence" {
       "It rained.| Did it?| Yes!| No stop here",
       "He didn't.| Anna did (twice).| Ben, too.",
       "_Never._| Anna meant it.",
+      "She read _Emma_.| Ben wrote to Mr. ___.| Cal slept.",
     )
   )
 }
