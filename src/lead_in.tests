@@ -346,3 +346,52 @@ test "an abbreviation in italics cuts neither a retake nor a lead-in" with scena
 
   expect_run("--lead-in ", cues, script, CommandResult { stdout })
 }
+
+test "a list's numbers go with their own items" with scenarios {
+  script = """
+    [1] Do this.
+
+    [2] 1. Heat the oven. 2. Mix the flour. 3.
+    Bake it.
+
+    [3] He lived at No. 5. He had two rules: 1. Never lie, and 2. Never run. Tom was 12. Anna left.
+    """
+
+  cues = """
+    2 | Heat the oven | flat
+    2 | Bake it | rushed
+    3 | two rules | click
+    3 | Anna left | popped
+    """
+
+  stdout = """
+    Retake 1: Paragraph 2, sentence 1
+      Lead-in (paragraph 1): Do this.
+      Read: 1. Heat the oven.
+      Line 1: Heat the oven
+        Fix: flat
+
+    Retake 2: Paragraph 2, sentence 3
+      Lead-in: 2. Mix the flour.
+      Read: 3. Bake it.
+      Line 2: Bake it
+        Fix: rushed
+
+    Retake 3: Paragraph 3, sentence 2
+      Lead-in: He lived at No. 5.
+      Read: He had two rules: 1. Never lie, and 2. Never run.
+      Line 3: two rules
+        Fix: click
+
+    Retake 4: Paragraph 3, sentence 4
+      Lead-in: Tom was 12.
+      Read: Anna left.
+      Line 4: Anna left
+        Fix: popped
+
+    4 cues: 4 accepted (0 moved) in 4 retakes, 0 rejected
+
+    """
+
+  expect_run("--lead-in ", cues, script, CommandResult { stdout })
+}
