@@ -326,3 +326,54 @@ test "no mix of `_` and `*` between words and their full stops changes the sente
   marked = plain.replace(".{closer} ", "{marks}.{closer} ")
   expect split(marked).join("|").replace(marks, "") == split(plain).join("|")
 }
+
+table Phrase   | text: Str {
+  ended        | "Mix."
+  shouted      | "Go!"
+  spoken       | "‘Go!’"
+  trailing     | "So…"
+  title        | "Dr."
+  abbreviation | "etc."
+  colon        | "rules:"
+  lowercase    | "and"
+  opening      | "The"
+  bare_number  | "2"
+  decimal      | "1.2."
+  bracketed    | "(1."
+}
+
+// Most numbers are a small step from the one before, so that lists often go on.
+type Step = Int where 0 <= it <= 2
+type ListWord = phrase(Phrase) | one | next | stepped(Step) | ninety_nine
+
+fn word_counts(paragraph: Str) -> List<Int> {
+  split(paragraph).map(sentence => unicode.words(sentence).size)
+}
+
+test "a list number divides sentences as a name would, and no other number does" (
+  words: List<ListWord>,
+) {
+  space = each(" ", "\n", " \u{a0}")
+  var listed = "", named = "", number = 0, last_in_list: Int? = none
+  for at, word in words {
+    match word {
+      :phrase(phrase) => {
+        listed.add("{space}{phrase.text}")
+        named.add(" {phrase.text}")
+        continue
+      }
+      :one => number = 1
+      :next => number += 1
+      :stepped(step) => number += step
+      :ninety_nine => number = 99
+    }
+
+    is_first = at == 0 or (number == 1 and words[at - 1] is :phrase(:colon))
+    is_in_list = number < 100 and (is_first or last_in_list == number - 1)
+    if is_in_list { last_in_list = number }
+    listed.add("{space}{number}.")
+    named.add(if is_in_list { " Tom" } else { " 1984." })
+  }
+
+  expect word_counts(listed) == word_counts(named)
+}
