@@ -37,7 +37,8 @@
 - Lines end at LF, CR LF or CR. Other line separators, such as U+2028, count as spaces, and a line with text after one is never a comment.
 - A cue that isn't UTF-8, or has an empty quotation or correction, is rejected alone. A fault in the script stops the run with no list, because text that was skipped could hold a second match.
 - Every “ opens a speech, even inside another, and curly and straight marks are paired separately. A number counts as a word before or after a speech.
-- Round and square brackets are paired separately, and their wide forms count. A number counts as a word before an aside.
+- Round and square brackets are paired separately, and their wide forms count. A number, even a list's, counts as a word before an aside.
+- A list number has the digits 0 to 9, and `01.` is the same as `1.` Only spaces may come between it and the start of its paragraph, its colon, or the sentence that it follows. A paragraph's start and end count as line breaks.
 - A retake lists its cues in the order of their places in the script, and then of the sheet. An exact match's place is that of its first word or punctuation mark, and any other's is that of its first word. Duplicate and conflicting cues are all kept, for the editor to settle.
 - Rejections follow the retakes, in the sheet's order.
 - Control characters and direction marks in either file are printed as U+FFFD.

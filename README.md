@@ -136,3 +136,5 @@ Sentence ends are a judgment, tuned for English. When in doubt the program keeps
 A speech runs from “ to the next ”, or between straight double marks, paired in order within the paragraph. No stop inside it ends a sentence if that sentence has a word before the opening mark, and the first word after the closing mark, in the same paragraph, begins with a lowercase letter. So `She shouted “Stop! Thief!” and ran.` is one sentence. All other speech is divided at its stops, so that long speeches give short retakes. That includes speech in single marks, and speech that's never closed, so a retake from `She shouted ‘Stop! Thief!’ and ran.` is cut short.
 
 An aside runs between a pair of round or square brackets, and pairs may nest. No stop inside it ends a sentence that has a word before the opening bracket, so `The captain (God help him! He was only twenty) went below.` is one sentence. A stop that ends the outermost aside may still end the sentence, after the bracket. An aside that opens its sentence is divided at its stops, and so is the text after a bracket that's never closed in its paragraph. Dashes make no aside, since a pair can't be told from two single ones, so a retake from `The captain—God help him! I never liked him—went below.` is cut short.
+
+A list number is one or two digits and a full stop, between spaces or line breaks, that opens its paragraph, or is `1.` after a colon, or is one higher than the last list number in its paragraph. Its own stop never ends a sentence, and a stop just before it ends one if it would before a name. So `1. Heat the oven. 2. Mix the flour.` is two sentences, and `He had two rules: 1. Never lie, and 2. Never run.` is one. Other lists aren't known: in `Do this. 1. Heat it. 2. Mix it.`, each number goes with the sentence before it. And a number that only happens to be the next is taken for a list's, so `1. He lived at No. 2.` is cut after "No."

@@ -2,6 +2,7 @@
 // long costs a few seconds, while one that's cut short has to be recorded again.
 import unicode
 import ./characters
+import ./lines
 
 // These come before a name, so their full stop never ends a sentence.
 const titles = Set.of(
@@ -53,6 +54,9 @@ fn PairTracker.is_open_at(edit self, at: Size) -> Bool {
   at < @end
 }
 
+// Where a paragraph's list numbers are. Each starts with the space before it, as a sentence does.
+type ListNumbers { starts: Set<Size> = Set(), stops: Set<Size> = Set() }
+
 // Chinese and Japanese have no space after these.
 fn is_wide_stop(c: Char) -> Bool { c is '。' | '！' | '？' }
 
@@ -95,14 +99,17 @@ fn Ending.is_doubtful(self, last_word: Str) -> Bool {
     or abbreviations.has(last_word.lower_ascii())
 }
 
-fn Ending.ends_sentence(self) -> Bool {
+// A list number that comes next counts as a name would.
+fn Ending.ends_sentence(self, is_before_list_number: Bool) -> Bool {
   (spaces, next) = unicode.split_prefix_where(@after, c => c.is_space())
   if spaces.is_empty() and not @is_wide() { return false }
 
   (lead, rest) = unicode.split_prefix_where(next, c => not is_alphanumeric(c) and not is_stop(c))
   (next_word, _) = unicode.split_prefix_where(rest, c => is_spelling(c) or is_break(c))
-  first_letter = next_word.chars.first() else return false  // as in "No. 5"
-  if unicode.is_lower(first_letter) { return false }
+  if not is_before_list_number {
+    first_letter = next_word.chars.first() else return false  // as in "No. 5"
+    if unicode.is_lower(first_letter) { return false }
+  }
 
   last_words = @last_words()
   if @stops == "." and last_words.any(word => titles.has(word.lower_ascii())) { return false }
@@ -185,9 +192,41 @@ fn bracketed_asides(paragraph: Str) -> List<Pair> {
   found.sorted_by(aside => aside.open)
 }
 
+// Reads one or two digits and a full stop.
+fn parse_list_number(word: Str) -> Int? {
+  digits = (try word.strip_suffix(".")).trim_end_chars(emphasis)
+  if digits.size <= 2 { lines.parse_number(digits) } else { none }
+}
+
+// A list starts with its paragraph, or at 1 after a colon, and then counts up.
+fn list_numbers(paragraph: Str) -> ListNumbers {
+  var found = ListNumbers {}, last: Int? = none, rest = paragraph
+  while not rest.is_empty() {
+    before = paragraph[..paragraph.size - rest.size]
+    (_, from_word) = unicode.split_prefix_where(rest, c => c.is_space())
+    (word, after) = unicode.split_prefix_where(from_word, c => not c.is_space())
+    rest = after
+
+    number = parse_list_number(word) else continue
+    if before.is_empty() or (number == 1 and before.ends_with(":")) or last == number - 1 {
+      found.starts.add(before.size)
+      found.stops.add(paragraph.size - after.size - 1)
+      last = number
+    }
+  }
+
+  found
+}
+
 // Returns the size of the sentence at `start`. It goes on through any of `speeches` or `asides`
 // that opens after its first word.
-fn sentence_size(paragraph: Str, start: Size, speeches: [Pair], asides: [Pair]) -> Size {
+fn sentence_size(
+  paragraph: Str,
+  start: Size,
+  speeches: [Pair],
+  asides: [Pair],
+  numbers: ListNumbers,
+) -> Size {
   text = paragraph[start..]
   first_word = start + unicode.split_prefix_where(text, c => not is_alphanumeric(c)).0.size
   var speech = PairTracker(speeches, first_word), aside = PairTracker(asides, first_word)
@@ -207,8 +246,8 @@ fn sentence_size(paragraph: Str, start: Size, speeches: [Pair], asides: [Pair]) 
 
     // An aside may close along with its sentence, so it's only tested after the closers.
     (stop, end) = (paragraph.size - from_stops.size, paragraph.size - rest.size)
-    if speech.is_open_at(stop) or aside.is_open_at(end) { continue }
-    if ending.ends_sentence() { return end - start }
+    if speech.is_open_at(stop) or aside.is_open_at(end) or numbers.stops.has(stop) { continue }
+    if ending.ends_sentence(numbers.starts.has(end)) { return end - start }
   }
 }
 
@@ -218,9 +257,10 @@ pub fn split(paragraph: Str) -> List<Str> {
 
   speeches = speeches_before_lowercase(paragraph)
   asides = bracketed_asides(paragraph)
+  numbers = list_numbers(paragraph)
   var sentences = List<Str>(), rest = paragraph
   while not rest.is_empty() {
-    size = sentence_size(paragraph, paragraph.size - rest.size, speeches, asides)
+    size = sentence_size(paragraph, paragraph.size - rest.size, speeches, asides, numbers)
     sentences.push(rest[..size])
     rest = rest[size..]
   }

@@ -32,6 +32,28 @@ test "abbreviations, initials and numbers don't" {
   )
 }
 
+test "a list number starts its item" {
+  expect splits_at_bars(
+    each(
+      "9. Heat it.| 10. Mix it!| 11. then bake.",
+      "Do this: 01. Heat it.| 02. Mix it.| Or this: 1. Wait, etc. 2. Go.",
+      "1. Count to 3.| Mix it.| 2. Bake it.",
+      "1. He lived at No.| 2. Tom ran.",  // This 2 can't be told from a list's.
+    )
+  )
+}
+
+test "other ways to number a list aren't known" {
+  expect splits_at_bars(
+    each(
+      "Do this. 1.| Heat it. 2.| Mix it.",
+      "99. Heat it. 100.| Mix it.",
+      "“1.| Heat it.”",
+      "1) Heat it. 2) Mix it.",
+    )
+  )
+}
+
 test "speech stays with the words that say who spoke" {
   expect splits_at_bars(
     each(
