@@ -395,3 +395,99 @@ test "a list's numbers go with their own items" with scenarios {
 
   expect_run("--lead-in ", cues, script, CommandResult { stdout })
 }
+
+test "a paragraph's opening marks belong to its first sentence" with scenarios {
+  script = """
+    [1] Nobody slept.
+
+    [2] “… And then he left,” she said. Tom ran.
+
+    [3] . . . But the bell rang.
+    """
+
+  cues = """
+    2 | he left | flat
+    3 | the bell | rushed
+    """
+
+  stdout = """
+    Retake 1: Paragraph 2, sentence 1
+      Lead-in (paragraph 1): Nobody slept.
+      Read: “… And then he left,” she said.
+      Line 1: he left
+        Fix: flat
+
+    Retake 2: Paragraph 3, sentence 1
+      Lead-in (paragraph 2): Tom ran.
+      Read: . . . But the bell rang.
+      Line 2: the bell
+        Fix: rushed
+
+    2 cues: 2 accepted (0 moved) in 2 retakes, 0 rejected
+
+    """
+
+  expect_run("--lead-in ", cues, script, CommandResult { stdout })
+}
+
+test "a paragraph with no letter or digit is passed over, unless it's retaken" with scenarios {
+  script = """
+    [1] * * *
+
+    [2] The ferry left. Nobody slept.
+
+    [3] * * *
+
+    [4] Morning came.
+
+    [5] —
+
+    [6] Tom ran. Anna waited.
+
+    [7] “?”
+
+    [8] He shrugged.
+    """
+
+  cues = """
+    2 | ferry | flat
+    4 | Morning | rushed
+    6 | Tom ran | click
+    7 | ? | make it a grunt
+    8 | shrugged | popped
+    """
+
+  stdout = """
+    Retake 1: Paragraph 2, sentence 1
+      Read: The ferry left.
+      Line 1: ferry
+        Fix: flat
+
+    Retake 2: Paragraph 4, sentence 1
+      Lead-in (paragraph 2): Nobody slept.
+      Read: Morning came.
+      Line 2: Morning
+        Fix: rushed
+
+    Retake 3: Paragraph 6, sentence 1
+      Read: Tom ran.
+      Line 3: Tom ran
+        Fix: click
+
+    Retake 4: Paragraph 7, sentence 1
+      Lead-in (paragraph 6): Anna waited.
+      Read: “?”
+      Line 4: ?
+        Fix: make it a grunt
+
+    Retake 5: Paragraph 8, sentence 1
+      Read: He shrugged.
+      Line 5: shrugged
+        Fix: popped
+
+    5 cues: 5 accepted (0 moved) in 5 retakes, 0 rejected
+
+    """
+
+  expect_run("--lead-in ", cues, script, CommandResult { stdout })
+}
