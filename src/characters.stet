@@ -48,6 +48,19 @@ pub table is_quotation_mark(c: Char) -> Bool {
   else                                   => false
 }
 
+// Unicode also counts a few quotation marks and unseen characters as letters.
+pub fn is_letter_or_digit(c: Char) -> Bool {
+  claim if c is 'a'..='z' | 'A'..='Z' | '0'..='9' { result }
+  claim if result { unicode.is_letter(c) or unicode.is_digit(c) }
+
+  (unicode.is_letter(c) or unicode.is_digit(c))
+    and not is_quotation_mark(c)
+    and not unicode.is_default_ignorable(c)
+}
+
+// Whether the text gives a narrator something to say.
+pub fn has_word(text: Str) -> Bool { text.chars.any(is_letter_or_digit) }
+
 // Whether `c` is from a script whose lines may wrap where there's no space.
 pub fn wraps_anywhere(c: Char) -> Bool {
   // Wide digits and letters do too, and so do kana's marks, which have no script of their own.

@@ -1,4 +1,5 @@
 // Turns a sheet's entries into retakes in reading order, and rejections.
+import ./characters
 import ./heard { Heard }
 import ./placing { Finding, Placement, Quotation }
 import ./script { Passage, Script, Span }
@@ -234,4 +235,14 @@ pub fn EditList.lead_in(self, script: Script, index: Size) -> Span? {
 
   sentence = try script.sentence_before(@retakes[index].span)
   if index == 0 or is_before(@retakes[index - 1].span, sentence) { sentence } else { none }
+}
+
+// Whatever the script and the retakes are, a lead-in gives the narrator something to say.
+pub proof fn lead_ins_have_words(file: [u8], list: EditList, index: Size) {
+  require index < list.retakes.size
+  claim if script.parse(file) returns parsed {
+    if list.lead_in(parsed, index) is some(span) {
+      characters.has_word(parsed.paragraphs[span.paragraph].sentences[span.first].text)
+    }
+  }
 }

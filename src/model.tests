@@ -181,6 +181,12 @@ fn sentence_text(sentence: Sentence) -> Text {
   " The{styled(words)}."
 }
 
+// Every other paragraph that has no sentences is a scene break.
+fn paragraph_text(paragraphs: Paragraphs, number: Int) -> Text {
+  text = paragraphs[number - 1].map(sentence_text).join("")
+  if text.is_empty() and number % 2 == 1 { " * * *" } else { text }
+}
+
 fn all_matches(paragraphs: Paragraphs, quotation: [(Word, Style)]) -> List<Match> {
   wanted = quotation.flat_map(((word, _)) => word.parts())
   var found = List<Match>()
@@ -405,9 +411,9 @@ fn fate(paragraphs: Paragraphs, cue: Cue, by_ear: Bool) -> Fate {
   }
 
   var details = candidate_lines(paragraphs, matches)
-  if by_ear and matches.is_empty() and is_known and not paragraphs[cue.number - 1].is_empty() {
-    (_, text) = passage(paragraphs, cue.number, 1, paragraphs[cue.number - 1].size)
-    details = "  Paragraph {cue.number} reads: {text}\n"
+  if by_ear and matches.is_empty() and is_known {
+    text = unwrapped(paragraph_text(paragraphs, cue.number))
+    if not text.is_empty() { details = "  Paragraph {cue.number} reads: {text}\n" }
   }
 
   :rejected("{stale} paragraph {cue.number}, and {others}", details)
@@ -439,8 +445,8 @@ fn expect_agreement(
 ) {
   var script = "", sheet = "", accepted = List<(Match, Text)>(), rejected = List<Text>()
   var moved = 0, marked = 0
-  for index, paragraph in paragraphs {
-    script.add("[{index + 1}]" + paragraph.map(sentence_text).join("") + "\n\n")
+  for number in 1..=paragraphs.size {
+    script.add("[{number}]{paragraph_text(paragraphs, number)}\n\n")
   }
 
   for cue in cues {

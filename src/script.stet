@@ -1,5 +1,6 @@
 // Reads a script, and finds the passages in it that match a quotation.
 import unicode
+import ./characters
 import ./ear
 import ./lines
 import ./sentences
@@ -52,8 +53,18 @@ pub type Problem =
 // A paragraph as the file has it. `line` is where it starts, and `lines` leave out its number.
 data Block { line: Int, number: Int, lines: List<Text> }
 
+// No marks are cut off as a sentence by themselves.
+spec fn Paragraph.has_no_scraps(self) -> Bool {
+  @sentences.size == 1 or every sentence in @sentences { characters.has_word(sentence.text) }
+}
+
+pub spec fn Script.has_no_scraps(self) -> Bool {
+  every paragraph in @paragraphs { paragraph.has_no_scraps() }
+}
+
 pub fn Paragraph.new(number: Int, text: Str) -> Paragraph {
   claim result.number == number
+  claim result.has_no_scraps()
   claim result.sentences.flat_map(sentence => sentence.text.bytes) == text.bytes
 
   Paragraph.of_sentences(number, sentences.split(text))
@@ -238,15 +249,13 @@ pub fn Paragraph.text(self) -> Text {
   @sentences.map(sentence => sentence.text).join("")
 }
 
-spec fn Paragraph.is_blank(self) -> Bool {
-  every sentence in @sentences {
-    every c in sentence.text.chars { c.is_space() or unicode.is_default_ignorable(c) }
-  }
+spec fn Paragraph.is_wordless(self) -> Bool {
+  every sentence in @sentences { not characters.has_word(sentence.text) }
 }
 
 pub spec fn Script.starts_with(self, span: Span) -> Bool {
   span.first == 0 and every index, paragraph in @paragraphs {
-    if index < span.paragraph { paragraph.is_blank() }
+    if index < span.paragraph { paragraph.is_wordless() }
   }
 }
 
@@ -258,18 +267,18 @@ pub spec fn Script.is_just_before(self, sentence: Span, span: Span) -> Bool {
       sentence.last + 1 == span.first
     } else {
       sentence.paragraph < span.paragraph
-        and not paragraph.is_blank()
+        and not paragraph.is_wordless()
         and sentence.last + 1 == paragraph.sentences.size
         and span.first == 0
         and every index, between in @paragraphs {
-          if sentence.paragraph < index < span.paragraph { between.is_blank() }
+          if sentence.paragraph < index < span.paragraph { between.is_wordless() }
         }
     }
 }
 
 // Whether there's anything in it but spaces and unseen characters.
 fn Paragraph.has_text(self) -> Bool {
-  claim result == not @is_blank()
+  claim result == not @is_wordless()
 
   @sentences.any(sentence => {
     sentence.text.chars.any(c => not c.is_space() and not unicode.is_default_ignorable(c))
@@ -429,6 +438,8 @@ pub fn parse(file: [u8]) -> Script {
     read_blocks(file) returns blocks
       and every index, block in blocks { block.hides_no_paragraph(blocks.get(index + 1)?.number) }
   }
+
+  claim if succeeds { result.has_no_scraps() }
 
   blocks = read_blocks(file)
   for index, block in blocks { block.check_wrapped_numbers(blocks.get(index + 1)?.number) }

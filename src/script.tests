@@ -170,11 +170,23 @@ test "the sentence before a passage is the one before its first" {
   expect text_before(file, each("rained", "rained. We")) is none
 }
 
-test "before a paragraph comes the last sentence of the nearest one that has text" {
-  empty = each("", " ", " \t\u{a0}", " \u{ad}", "\u{200b} \u{200e}")
+test "before a paragraph comes the last sentence of the nearest one that has a word" {
+  empty = each(
+    "",
+    " ",
+    " \t\u{a0}",
+    " \u{ad}",
+    "\u{200b} \u{200e}",
+    " * * *",
+    " “?”",
+    " ʼ…ʼ",
+    " \u{3164}",
+  )
   expect text_before("[1] Oh. It rained. \n[2]{empty}\n[3]\n[4] We ran.", "ran") == "It rained."
   expect text_before("[2]{empty}\n[3]\n[4] We ran.", "ran") is none
-  expect text_before("[1] It rained.\n[2] * * *\n[3] We ran.", "ran") == "* * *"
+
+  word = each("* 7 *", "٣", "他")
+  expect text_before("[1] It rained.\n[2] {word}\n[3] We ran.", "ran") == word
 }
 
 table Fragment | text: Str {

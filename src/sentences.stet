@@ -255,6 +255,9 @@ fn sentence_size(
 pub fn split(paragraph: Str) -> List<Str> {
   claim result.flat_map(sentence => sentence.bytes) == paragraph.bytes
 
+  // Marks are only a sentence by themselves if they're the whole paragraph.
+  claim result.size == 1 or every sentence in result { characters.has_word(sentence) }
+
   speeches = speeches_before_lowercase(paragraph)
   asides = bracketed_asides(paragraph)
   numbers = list_numbers(paragraph)
