@@ -1,7 +1,7 @@
 # Notes
 
 ## Open questions
-- **May a lead-in repeat a sentence of the retake before it?** Not today. The ticket gives a lead-in to every retake after the script's first sentence, but a lead-in is recorded, and rule 6 says that no sentence is recorded twice. So a retake that comes straight after another has no `Lead-in` line, and the narrator runs on from the one above. To have the line there too, rule 6 would need an exception for lead-ins.
+None.
 
 ## Rules that must always hold
 1. No cue is lost. Each one, however malformed, is in the edit list or is rejected with its line number and a reason, and never both.
@@ -9,14 +9,15 @@
 3. A stale cue is moved only when exactly one passage matches, and never to a partial match, including part of a time or a fraction. If several match, it's rejected and I see them all.
 4. Line wrapping and quotation marks never hide a match, except that a script whose only wrapping comes just before numbers in brackets is read as one paragraph to a line.
 5. A retake shows the whole of every sentence that its cues quote from.
-6. The edit list is in reading order, and the narrator never records a sentence twice.
+6. The edit list is in reading order, and the narrator never records a sentence twice. So a retake straight after another has no lead-in.
 7. A line that could begin a paragraph is never silently joined to the one above.
 8. With `--by-ear`, a cue that fits the paragraph it names, even only by ear, is never moved.
 9. With `--by-ear`, a stale cue is moved only if exactly one passage matches by ear.
 10. `--by-ear` never changes where a cue goes that's accepted in its own paragraph without it.
-11. A lead-in is always the whole sentence that comes just before its retake in the script.
+11. A lead-in is always the whole sentence that comes just before its retake in the script, passing over paragraphs with no letter or digit.
 12. `--lead-in` never changes where a cue goes, or whether it's accepted.
 13. A retake or lead-in never starts or stops inside a bracketed aside in the middle of a sentence.
+14. A lead-in always has a letter or a digit.
 
 ## Other rules
 - A quotation that's repeated in different sentences of its own paragraph is rejected, with its candidates. If every appearance needs the same retake, it's accepted.
@@ -49,4 +50,4 @@
 - When a stale cue has several matches by ear, each candidate runs from its first word to its last, even one that's exact.
 - By ear, the stroke in ø, ł or đ is spelling, since only what Unicode can take off a letter from a to z is an accent.
 - By ear, a spaced `. . .` stands for no words. Its dots are only marks.
-- In looking for a lead-in, a paragraph with only spaces and unseen characters has no text. One with only marks, such as `* * *`, has.
+- A quotation mark such as ʼ, or an unseen character, doesn't count as a lead-in's letter, even if Unicode calls it one.

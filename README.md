@@ -94,9 +94,9 @@ A sentence that's recorded cold rarely matches the tone and pace around it. With
       Lead-in: By midnight the fog had closed in.
       Read: The bell rang twice, and somewhere to starboard a buoy answered.
 
-- Where a retake starts its paragraph, the lead-in is the last sentence of the nearest earlier paragraph that has text, and the line names it: `Lead-in (paragraph 1): …`
-- A retake that starts with the script's first sentence has no lead-in.
-- Nor has one that comes straight after another retake, since no sentence is recorded twice. The narrator runs on from the retake above.
+- Where a retake starts its paragraph, the lead-in is the last sentence of the nearest earlier paragraph that has a letter or a digit, so a scene break such as `* * *` is passed over. The line names that paragraph: `Lead-in (paragraph 1): …`
+- A retake that has no letter or digit before it in the script has no lead-in.
+- Nor has one that comes straight after another retake, since no sentence is recorded twice. The narrator runs on from the retake above, even if that has only marks.
 
 ## What's proved, and what's tested
 
@@ -116,7 +116,8 @@ These are proved for every run that prints its report. They rest on some steps t
 - **No text in the script is skipped,** apart from comments and unseen characters that start a line. Each paragraph is one line, or else each runs to a blank line.
 - **No line that could begin a paragraph is joined to the one above.** That means a line that starts, with no indent, with a number in brackets that a paragraph could have there.
 - **A retake has the sentences that its cues quote from,** and no others. Retakes are sorted into reading order, and no sentence is in two.
-- **A lead-in is the one sentence just before its retake,** passing over paragraphs with no text. It's never a sentence of another retake. With `--lead-in`, it's only left out at the script's first sentence, or straight after another retake.
+- **A lead-in is the one sentence just before its retake,** passing over paragraphs with no letter or digit. It's never a sentence of another retake. With `--lead-in`, it's only left out if there's no such sentence, or straight after another retake.
+- **A lead-in always has a letter or a digit.**
 - **`--lead-in` never changes where a cue goes, or whether it's accepted.**
 - **The report shows** each retake's paragraph number, sentences and any lead-in, each correction, which cues were moved or placed by ear, and each rejection's reason and candidates.
 
@@ -131,7 +132,7 @@ These steps are only tested:
 
 The tests compare the whole report with a separate model, on generated scripts and sheets that include malformed cues, with and without `--by-ear`. They do the same for `--lead-in`, on cues that have all three fields. They also run 3,000 cues against a 3 MB script, wrapped, with one paragraph to a line, by ear, and with lead-ins, and each run takes about a second. No rule is left to a check at run time.
 
-Sentence ends are a judgment, tuned for English. When in doubt the program keeps sentences together, as it does where a footnote mark follows the stop. But an abbreviation that it doesn't know, followed by a capital, ends a sentence early. The ones it knows are at the top of src/sentences.stet. A `_` or `*` between a word and its full stop makes no difference, so `Roe _v_. Wade` stays together. A name with a stop in it, such as "Yahoo! Japan", ends one early too.
+Sentence ends are a judgment, tuned for English. When in doubt the program keeps sentences together, as it does where a footnote mark follows the stop. But an abbreviation that it doesn't know, followed by a capital, ends a sentence early. The ones it knows are at the top of src/sentences.stet. A `_` or `*` between a word and its full stop makes no difference, so `Roe _v_. Wade` stays together. A name with a stop in it, such as "Yahoo! Japan", ends one early too. Marks before a paragraph's first letter or digit, such as an opening `“…`, belong to its first sentence.
 
 A speech runs from “ to the next ”, or between straight double marks, paired in order within the paragraph. No stop inside it ends a sentence if that sentence has a word before the opening mark, and the first word after the closing mark, in the same paragraph, begins with a lowercase letter. So `She shouted “Stop! Thief!” and ran.` is one sentence. All other speech is divided at its stops, so that long speeches give short retakes. That includes speech in single marks, and speech that's never closed, so a retake from `She shouted ‘Stop! Thief!’ and ran.` is cut short.
 

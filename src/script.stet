@@ -1,5 +1,4 @@
 // Reads a script, and finds the passages in it that match a quotation.
-import unicode
 import ./characters
 import ./ear
 import ./lines
@@ -259,7 +258,7 @@ pub spec fn Script.starts_with(self, span: Span) -> Bool {
   }
 }
 
-// `sentence` is one whole sentence, and no text comes between it and `span`.
+// `sentence` is one whole sentence, and no word comes between it and `span`.
 pub spec fn Script.is_just_before(self, sentence: Span, span: Span) -> Bool {
   paragraph = @paragraphs.get(sentence.paragraph) else return false
   sentence.first == sentence.last
@@ -276,18 +275,15 @@ pub spec fn Script.is_just_before(self, sentence: Span, span: Span) -> Bool {
     }
 }
 
-// Whether there's anything in it but spaces and unseen characters.
-fn Paragraph.has_text(self) -> Bool {
+fn Paragraph.has_word(self) -> Bool {
   claim result == not @is_wordless()
 
-  @sentences.any(sentence => {
-    sentence.text.chars.any(c => not c.is_space() and not unicode.is_default_ignorable(c))
-  })
+  @sentences.any(sentence => characters.has_word(sentence.text))
 }
 
 // Returns none if the span starts with the script's first sentence.
 pub fn Script.sentence_before(self, span: Span) -> Span? {
-  require span.paragraph < @paragraphs.size
+  require span.paragraph < @paragraphs.size, span.first < @paragraphs[span.paragraph].sentences.size
   claim (result is none) == @starts_with(span)
   claim if result is some(sentence) { @is_just_before(sentence, span) }
 
@@ -295,7 +291,7 @@ pub fn Script.sentence_before(self, span: Span) -> Span? {
     return Span { paragraph: span.paragraph, first: span.first - 1, last: span.first - 1 }
   }
 
-  paragraph = try @paragraphs[..span.paragraph].find_last_where(earlier => earlier.has_text())
+  paragraph = try @paragraphs[..span.paragraph].find_last_where(earlier => earlier.has_word())
   last = @paragraphs[paragraph].sentences.size - 1
   Span { paragraph, first: last, last }
 }

@@ -140,6 +140,8 @@ fn close_after_space(earlier: Str, marks: Str, after: Str) -> Bool {
 
 // Skips the quotation marks and brackets that close along with the sentence.
 fn skip_closers(text: Str, is_wide: Bool) -> Str {
+  claim result.size <= text.size
+
   var rest = split_marks(text, is_wide).1
   loop {
     (_, next) = unicode.split_prefix_where(rest, c => c.is_space())
@@ -218,8 +220,25 @@ fn list_numbers(paragraph: Str) -> ListNumbers {
   found
 }
 
-// Returns the size of the sentence at `start`. It goes on through any of `speeches` or `asides`
-// that opens after its first word.
+proof fn chars_join(whole: Str, head: Str, tail: Str) {
+  require whole.bytes == head.bytes + tail.bytes
+  claim whole.char_list() == head.char_list() + tail.char_list()
+
+  utf8_chars_join(head, tail)
+}
+
+// A text that's cut anywhere after a letter or digit still has it.
+proof fn keeps_first_word(text: Str, word: Size, cut: Size) {
+  require word < cut <= text.size, text.is_boundary(word), text.is_boundary(cut)
+  require text[word..].chars.first() is some(c) and characters.is_letter_or_digit(c)
+  claim characters.has_word(text[..cut])
+
+  chars_join(text[word..], text[word..cut], text[cut..])
+  chars_join(text[..cut], text[..word], text[word..cut])
+}
+
+// Returns the size of the sentence at `start`. It goes on to its first word, and through any of
+// `speeches` or `asides` that opens after that.
 fn sentence_size(
   paragraph: Str,
   start: Size,
@@ -227,11 +246,18 @@ fn sentence_size(
   asides: [Pair],
   numbers: ListNumbers,
 ) -> Size {
+  claim start + result == paragraph.size
+    or (characters.has_word(paragraph[start..][..result])
+      and characters.has_word(paragraph[start..][result..]))
+
   text = paragraph[start..]
-  first_word = start + unicode.split_prefix_where(text, c => not is_alphanumeric(c)).0.size
+  (marks, words) = unicode.split_prefix_where(text, c => not characters.is_letter_or_digit(c))
+  first_word = start + marks.size
   var speech = PairTracker(speeches, first_word), aside = PairTracker(asides, first_word)
-  var rest = text
+  var rest = words
   loop {
+    invariant rest.size <= words.size
+
     (_, from_stops) = unicode.split_prefix_where(rest, c => not is_stop(c))
     if from_stops.is_empty() { return text.size }
 
@@ -247,7 +273,13 @@ fn sentence_size(
     // An aside may close along with its sentence, so it's only tested after the closers.
     (stop, end) = (paragraph.size - from_stops.size, paragraph.size - rest.size)
     if speech.is_open_at(stop) or aside.is_open_at(end) or numbers.stops.has(stop) { continue }
-    if ending.ends_sentence(numbers.starts.has(end)) { return end - start }
+    if ending.ends_sentence(numbers.starts.has(end)) {
+      size = end - start
+      if not characters.has_word(text[size..]) { return text.size }
+
+      proof keeps_first_word(text, marks.size, size)
+      return size
+    }
   }
 }
 
@@ -263,6 +295,11 @@ pub fn split(paragraph: Str) -> List<Str> {
   numbers = list_numbers(paragraph)
   var sentences = List<Str>(), rest = paragraph
   while not rest.is_empty() {
+    invariant rest.size <= paragraph.size and rest == paragraph[paragraph.size - rest.size..]
+    invariant sentences.is_empty() or rest.is_empty() or characters.has_word(rest)
+    invariant (sentences.size == 1 and rest.is_empty())
+      or every sentence in sentences { characters.has_word(sentence) }
+
     size = sentence_size(paragraph, paragraph.size - rest.size, speeches, asides, numbers)
     sentences.push(rest[..size])
     rest = rest[size..]

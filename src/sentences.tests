@@ -142,6 +142,18 @@ test "an ellipsis ends a sentence only before a word that clearly starts one" {
   )
 }
 
+test "marks are never a sentence by themselves" {
+  expect splits_at_bars(
+    each(
+      "“… And then he left.”| Tom ran.",
+      ". . . But why?",
+      "?! Tom ran.",
+      "ʼ… And so. ʼ",
+      "。他走了。",
+    )
+  )
+}
+
 test "a word that's broken, or has its accents typed apart, doesn't end a sentence early" {
   sentence = each(
     "They sailed to St. He-\nlena in May.",
