@@ -223,8 +223,6 @@ fn list_numbers(paragraph: Str) -> ListNumbers {
 proof fn chars_join(whole: Str, head: Str, tail: Str) {
   require whole.bytes == head.bytes + tail.bytes
   claim whole.char_list() == head.char_list() + tail.char_list()
-
-  utf8_chars_join(head, tail)
 }
 
 // A text that's cut anywhere after a letter or digit still has it.
@@ -233,7 +231,6 @@ proof fn keeps_first_word(text: Str, word: Size, cut: Size) {
   require text[word..].chars.first() is some(c) and characters.is_letter_or_digit(c)
   claim characters.has_word(text[..cut])
 
-  chars_join(text[word..], text[word..cut], text[cut..])
   chars_join(text[..cut], text[..word], text[word..cut])
 }
 
