@@ -76,3 +76,21 @@ with open("flat", encoding="utf-8") as flat:
 lead_in = re.compile(r"^  Lead-in: (.*)\n(?=  Read: )", re.MULTILINE)
 assert lead_in.findall(led_in.stdout) == [openings[target - 1] for target in sorted(targets)]
 assert lead_in.sub("", led_in.stdout) == result.stdout
+
+# One paragraph may have any number of opening dots, lists and brackets, and still be read quickly.
+RUN = 50_000
+aside = "It was " + "(late. Very " * RUN + ")" * RUN + " indeed."
+with open("long", "w", encoding="utf-8") as script:
+    script.write("[1] " + ". " * RUN + "Do [this: 1. Go. 2. Run. " * RUN + aside + " Ben sat.\n")
+with open("sheet", "w", encoding="utf-8") as sheet:
+    sheet.write("1 | Ben | again\n")
+
+long = subprocess.run(
+    [os.environ["PROGRAM"], "--lead-in", "sheet", "long"],
+    capture_output=True,
+    encoding="utf-8",
+    timeout=120,
+)
+assert long.returncode == 0, long.stderr
+heading = f"Retake 1: Paragraph 1, sentence {2 * RUN + 2}"
+assert long.stdout.startswith(f"{heading}\n  Lead-in: {aside}\n  Read: Ben sat.\n")
