@@ -132,10 +132,10 @@ These steps are only tested:
 
 The tests compare the whole report with a separate model, on generated scripts and sheets that include malformed cues, with and without `--by-ear`. They do the same for `--lead-in`, on cues that have all three fields. They also run 3,000 cues against a 3 MB script, wrapped, with one paragraph to a line, by ear, and with lead-ins, and each run takes about a second. No rule is left to a check at run time.
 
-Sentence ends are a judgment, tuned for English. When in doubt the program keeps sentences together, as it does where a footnote mark follows the stop. But an abbreviation that it doesn't know, followed by a capital, ends a sentence early. The ones it knows are at the top of src/sentences.stet. A `_` or `*` between a word and its full stop makes no difference, so `Roe _v_. Wade` stays together. A name with a stop in it, such as "Yahoo! Japan", ends one early too. Marks before a paragraph's first letter or digit, such as an opening `“…`, belong to its first sentence.
+Sentence ends are a judgment, tuned for English. When in doubt the program keeps sentences together, as it does where a footnote mark follows the stop. But an abbreviation that it doesn't know, followed by a capital, ends a sentence early. The ones it knows are at the top of src/sentences.stet. A `_` or `*` between a word and its full stop makes no difference, so `Roe _v_. Wade` stays together, but one after a stop can hide an initial or an abbreviation, as in `_J._ Smith` and `_i_._e_. Tom`. A name with a stop in it, such as "Yahoo! Japan", ends a sentence early too. Marks before a paragraph's first letter or digit, such as an opening `“…`, belong to its first sentence.
 
 A speech runs from “ to the next ”, or between straight double marks, paired in order within the paragraph. No stop inside it ends a sentence if that sentence has a word before the opening mark, and the first word after the closing mark, in the same paragraph, begins with a lowercase letter. So `She shouted “Stop! Thief!” and ran.` is one sentence. All other speech is divided at its stops, so that long speeches give short retakes. That includes speech in single marks, and speech that's never closed, so a retake from `She shouted ‘Stop! Thief!’ and ran.` is cut short.
 
 An aside runs between a pair of round or square brackets, and pairs may nest. No stop inside it ends a sentence that has a word before the opening bracket, so `The captain (God help him! He was only twenty) went below.` is one sentence. A stop that ends the outermost aside may still end the sentence, after the bracket. An aside that opens its sentence is divided at its stops, and so is the text after a bracket that's never closed in its paragraph. Dashes make no aside, since a pair can't be told from two single ones, so a retake from `The captain—God help him! I never liked him—went below.` is cut short.
 
-A list number is one or two digits and a full stop, between spaces or line breaks, that opens its paragraph, or is `1.` after a colon, or is one higher than the last list number in its paragraph. Its own stop never ends a sentence, and a stop just before it ends one if it would before a name. So `1. Heat the oven. 2. Mix the flour.` is two sentences, and `He had two rules: 1. Never lie, and 2. Never run.` is one. Other lists aren't known: in `Do this. 1. Heat it. 2. Mix it.`, each number goes with the sentence before it. And a number that only happens to be the next is taken for a list's, so `1. He lived at No. 2.` is cut after "No."
+A list number is one or two digits and a full stop, between spaces or line breaks, that opens its paragraph, or is `1.` after a colon, or is one higher than the last list number in its paragraph. Its own stop never ends a sentence, and a stop just before it ends one if it would before a name. So `1. Heat the oven. 2. Mix the flour.` is two sentences, and `He had two rules: 1. Never lie, and 2. Never run.` is one. Other lists aren't known: in `Do this. 1. Heat it. 2. Mix it.`, each number goes with the sentence before it, and `**Rules:** 1. Never lie.` is cut after its number. And a number that only happens to be the next is taken for a list's, so `1. He lived at No. 2.` is cut after "No."

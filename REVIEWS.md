@@ -1,5 +1,7 @@
 # Reviews
 
+The four bugs below have been fixed, and so have moves into a time and lead-ins of `* * *`. The owner has settled that all the rest stays as built.
+
 ## 2027-01-06, of d624a7c
 
 I found one bug. In the inputs below, `⏎` is a line break.

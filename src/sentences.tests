@@ -32,6 +32,10 @@ test "abbreviations, initials and numbers don't" {
   )
 }
 
+test "but a `_` after a stop can hide one" {
+  expect splits_at_bars(each("He met _J._| Smith.", "Ask a man, _i_._e_.| Tom."))
+}
+
 test "a list number starts its item" {
   expect splits_at_bars(
     each(
@@ -49,6 +53,7 @@ test "other ways to number a list aren't known" {
       "Do this. 1.| Heat it. 2.| Mix it.",
       "99. Heat it. 100.| Mix it.",
       "“1.| Heat it.”",
+      "**Rules:** 1.| Never lie.",
       "1) Heat it. 2) Mix it.",
     )
   )
