@@ -48,18 +48,33 @@ pub table is_quotation_mark(c: Char) -> Bool {
   else                                   => false
 }
 
-// Unicode also counts a few quotation marks and unseen characters as letters.
-pub fn is_letter_or_digit(c: Char) -> Bool {
+// These mark italics or bold. They may come between a word and its stop, or after the stop.
+pub fn is_emphasis(c: Char) -> Bool { c is '_' | '*' }
+
+pub fn trim_end_emphasis(text: Str) -> Str { unicode.split_suffix_where(text, is_emphasis).0 }
+
+// Unicode's letters include six quotation marks, such as ʼ, and four unseen fillers, such as
+// U+3164. The next three tests for a letter or digit differ only on those ten.
+
+// Takes all ten. It's for the text that follows a stop, where words are read as Unicode spells
+// them, so the ʼ of "ʼcause" is its word's first letter.
+pub fn is_alphanumeric(c: Char) -> Bool { unicode.is_letter(c) or unicode.is_digit(c) }
+
+// Leaves out the quotation marks. It's for the word that follows a speech, which is looked for past
+// marks of every shape, so there "ʼcause" is in lowercase.
+pub fn is_alphanumeric_not_mark(c: Char) -> Bool { is_alphanumeric(c) and not is_quotation_mark(c) }
+
+// Leaves out the fillers too. It's for the word that a sentence or a lead-in has to have, since a
+// narrator can't say any of the ten.
+pub fn is_spoken(c: Char) -> Bool {
   claim if c is 'a'..='z' | 'A'..='Z' | '0'..='9' { result }
   claim if result { unicode.is_letter(c) or unicode.is_digit(c) }
 
-  (unicode.is_letter(c) or unicode.is_digit(c))
-    and not is_quotation_mark(c)
-    and not unicode.is_default_ignorable(c)
+  is_alphanumeric_not_mark(c) and not unicode.is_default_ignorable(c)
 }
 
 // Whether the text gives a narrator something to say.
-pub fn has_word(text: Str) -> Bool { text.chars.any(is_letter_or_digit) }
+pub fn has_word(text: Str) -> Bool { text.chars.any(is_spoken) }
 
 // Whether `c` is from a script whose lines may wrap where there's no space.
 pub fn wraps_anywhere(c: Char) -> Bool {

@@ -24,9 +24,6 @@ const abbreviations = Set.of(
 const opening_words =
   Set.of(word_list("He She It We You They His Her The This That There Then But And When What"))
 
-// These mark italics or bold, and may come between a word and its stop.
-const emphasis = ascii_set("_*")
-
 fn word_list(text: Str) -> List<Text> { text.words().map(word => Text(word)) }
 
 // A place where a sentence might end. In `"Stop!" she said`, the fields hold `"Stop`, `!`, `"` and
@@ -62,8 +59,6 @@ fn is_wide_stop(c: Char) -> Bool { c is '。' | '！' | '？' }
 
 fn is_stop(c: Char) -> Bool { c is '.' | '!' | '?' | '…' | '؟' | '।' or is_wide_stop(c) }
 
-fn is_alphanumeric(c: Char) -> Bool { unicode.is_letter(c) or unicode.is_digit(c) }
-
 fn is_spelling(c: Char) -> Bool { unicode.is_letter(c) or characters.kind(c) is :accent }
 
 // A word may go on after one of these.
@@ -75,7 +70,7 @@ fn split_last_word(text: Str) -> (Str, Str) {
 
 // The ways to read the word before the stop. It's the last part of "ex-Gov", but all of "Mes-srs".
 fn Ending.last_words(self) -> List<Text> {
-  (start, word) = split_last_word(@before.trim_end_chars(emphasis))
+  (start, word) = split_last_word(characters.trim_end_emphasis(@before))
   (line, _) = unicode.split_suffix_where(start, c => c.is_space())
   (head, breaks) = unicode.split_suffix_where(line, is_break)
   if breaks.is_empty() { return [unicode.nfc(word)] }
@@ -104,7 +99,8 @@ fn Ending.ends_sentence(self, is_before_list_number: Bool) -> Bool {
   (spaces, next) = unicode.split_prefix_where(@after, c => c.is_space())
   if spaces.is_empty() and not @is_wide() { return false }
 
-  (lead, rest) = unicode.split_prefix_where(next, c => not is_alphanumeric(c) and not is_stop(c))
+  (lead, rest) =
+    unicode.split_prefix_where(next, c => not characters.is_alphanumeric(c) and not is_stop(c))
   (next_word, _) = unicode.split_prefix_where(rest, c => is_spelling(c) or is_break(c))
   if not is_before_list_number {
     first_letter = next_word.chars.first() else return false  // as in "No. 5"
@@ -125,14 +121,15 @@ fn has_closing_shape(c: Char) -> Bool {
 fn split_marks(text: Str, is_wide: Bool) -> (Str, Str) {
   // With no space after the stop, only its shape says whether a mark opens or closes.
   unicode.split_prefix_where(text, c => {
-    has_closing_shape(c) or (not is_wide and (characters.is_quotation_mark(c) or c is '*' | '_'))
+    has_closing_shape(c)
+      or (not is_wide and (characters.is_quotation_mark(c) or characters.is_emphasis(c)))
   })
 }
 
 // Whether marks that follow a space close too, as in `Halte ! »` and `'Go!' " Ben cried`. A
 // straight mark does if it's the outer one of two.
 fn close_after_space(earlier: Str, marks: Str, after: Str) -> Bool {
-  if after.chars.first() is some(c) and is_alphanumeric(c) { return false }
+  if after.chars.first() is some(c) and characters.is_alphanumeric(c) { return false }
   if earlier.ends_with("'") and marks.starts_with("\"") { return true }
   if earlier.ends_with("\"") and marks.starts_with("'") { return true }
   marks.chars.first() is some(mark) and has_closing_shape(mark)
@@ -166,9 +163,7 @@ fn speeches_before_lowercase(paragraph: Str) -> List<Pair> {
         some(open) => awaiting_word.push(Pair { open, close: at })
         none => open_straight = at
       }
-    } else if not awaiting_word.is_empty()
-        and is_alphanumeric(c)
-        and not characters.is_quotation_mark(c) {
+    } else if not awaiting_word.is_empty() and characters.is_alphanumeric_not_mark(c) {
       if unicode.is_lower(c) { found.extend(awaiting_word) }
       awaiting_word.clear()
     }
@@ -196,7 +191,7 @@ fn bracketed_asides(paragraph: Str) -> List<Pair> {
 
 // Reads one or two digits and a full stop.
 fn parse_list_number(word: Str) -> Int? {
-  digits = (try word.strip_suffix(".")).trim_end_chars(emphasis)
+  digits = characters.trim_end_emphasis(try word.strip_suffix("."))
   if digits.size <= 2 { lines.parse_number(digits) } else { none }
 }
 
@@ -228,7 +223,7 @@ proof fn chars_join(whole: Str, head: Str, tail: Str) {
 // A text that's cut anywhere after a letter or digit still has it.
 proof fn keeps_first_word(text: Str, word: Size, cut: Size) {
   require word < cut <= text.size, text.is_boundary(word), text.is_boundary(cut)
-  require text[word..].chars.first() is some(c) and characters.is_letter_or_digit(c)
+  require text[word..].chars.first() is some(c) and characters.is_spoken(c)
   claim characters.has_word(text[..cut])
 
   chars_join(text[..cut], text[..word], text[word..cut])
@@ -248,7 +243,7 @@ fn sentence_size(
       and characters.has_word(paragraph[start..][result..]))
 
   text = paragraph[start..]
-  (marks, words) = unicode.split_prefix_where(text, c => not characters.is_letter_or_digit(c))
+  (marks, words) = unicode.split_prefix_where(text, c => not characters.is_spoken(c))
   first_word = start + marks.size
   var speech = PairTracker(speeches, first_word), aside = PairTracker(asides, first_word)
   var rest = words

@@ -159,6 +159,22 @@ test "marks are never a sentence by themselves" {
   )
 }
 
+test "ʼ is a letter in the text after a stop, but not in the word after a speech" {
+  expect splits_at_bars(each("He ran.| ʼcause he could.", "He ran. ’cause he could."))
+  expect splits_at_bars(each("他走了。| ”ʼ好。", "他走了。 ”|‘好。"))
+  expect splits_at_bars("He cried “Stop! Thief!” {each("ʼ", "’")}cause he could.")
+}
+
+test "an unseen filler is a letter after a stop or a speech, but is no sentence's first word" {
+  expect splits_at_bars(
+    each(
+      "He ran.| \u{3164}and hid.",
+      "He cried “Stop!| Thief!” \u{3164}and ran.",
+      "\u{3164}. Tom ran.",
+    )
+  )
+}
+
 test "a word that's broken, or has its accents typed apart, doesn't end a sentence early" {
   sentence = each(
     "They sailed to St. He-\nlena in May.",
