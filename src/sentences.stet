@@ -2,7 +2,7 @@
 // long costs a few seconds, while one that's cut short has to be recorded again.
 import unicode
 import ./characters
-import ./lines
+import ./insets { Inset, InsetTracker }
 
 // These come before a name, so their full stop never ends a sentence.
 const titles = Set.of(
@@ -29,30 +29,6 @@ fn word_list(text: Str) -> List<Text> { text.words().map(word => Text(word)) }
 // A place where a sentence might end. In `"Stop!" she said`, the fields hold `"Stop`, `!`, `"` and
 // ` she said`.
 type Ending { before: Str, stops: Str, closers: Str, after: Str }
-
-// Where a speech's two quotation marks, or an aside's two brackets, are in their paragraph.
-type Pair { open: Size, close: Size }
-
-// Follows the pairs that open as a sentence is read. All that have opened are closed by `end`.
-type PairTracker { ahead: [Pair], end: Size = 0 }
-
-// `pairs` are in the order that they open. Those that open before `first_word` don't count.
-fn PairTracker.new(pairs: [Pair], first_word: Size) -> PairTracker {
-  PairTracker { ahead: pairs[pairs.partition_point(pair => pair.open < first_word)..] }
-}
-
-// Reads on to `at`, and returns whether a cut there would divide a pair.
-fn PairTracker.is_open_at(edit self, at: Size) -> Bool {
-  while @ahead.first() is some(pair) and pair.open < at {
-    @end = max(@end, pair.close + 1)
-    @ahead = @ahead[1..]
-  }
-
-  at < @end
-}
-
-// Where a paragraph's list numbers are. Each starts with the space before it, as a sentence does.
-type ListNumbers { starts: Set<Size> = Set(), stops: Set<Size> = Set() }
 
 // Chinese and Japanese have no space after these.
 fn is_wide_stop(c: Char) -> Bool { c is '。' | '！' | '？' }
@@ -148,73 +124,6 @@ fn skip_closers(text: Str, is_wide: Bool) -> Str {
   }
 }
 
-// Finds the speeches in double marks whose next word is in lowercase, in the order that they open.
-fn speeches_before_lowercase(paragraph: Str) -> List<Pair> {
-  var found = List<Pair>(), awaiting_word = List<Pair>()
-  var open_curly = List<Size>(), open_straight: Size? = none
-  for (at, c) in unicode.char_indices(paragraph) {
-    if c == '“' {
-      open_curly.push(at)
-    } else if c == '”' {
-      for open in open_curly { awaiting_word.push(Pair { open, close: at }) }
-      open_curly.clear()
-    } else if c == '"' {
-      match open_straight.take() {
-        some(open) => awaiting_word.push(Pair { open, close: at })
-        none => open_straight = at
-      }
-    } else if not awaiting_word.is_empty() and characters.is_alphanumeric_not_mark(c) {
-      if unicode.is_lower(c) { found.extend(awaiting_word) }
-      awaiting_word.clear()
-    }
-  }
-
-  found.sorted_by(speech => speech.open)
-}
-
-// Finds the pairs of round and of square brackets, in the order that they open. Each shape is
-// paired separately, so that a stray bracket can't undo a pair of the other shape.
-fn bracketed_asides(paragraph: Str) -> List<Pair> {
-  var found = List<Pair>(), open_round = List<Size>(), open_square = List<Size>()
-  for (at, c) in unicode.char_indices(paragraph) {
-    match c {
-      '(' | '（' => open_round.push(at)
-      '[' | '［' => open_square.push(at)
-      ')' | '）' => if open_round.pop() is some(open) { found.push(Pair { open, close: at }) }
-      ']' | '］' => if open_square.pop() is some(open) { found.push(Pair { open, close: at }) }
-      else => {}
-    }
-  }
-
-  found.sorted_by(aside => aside.open)
-}
-
-// Reads one or two digits and a full stop.
-fn parse_list_number(word: Str) -> Int? {
-  digits = characters.trim_end_emphasis(try word.strip_suffix("."))
-  if digits.size <= 2 { lines.parse_number(digits) } else { none }
-}
-
-// A list starts with its paragraph, or at 1 after a colon, and then counts up.
-fn list_numbers(paragraph: Str) -> ListNumbers {
-  var found = ListNumbers {}, last: Int? = none, rest = paragraph
-  while not rest.is_empty() {
-    before = paragraph[..paragraph.size - rest.size]
-    (_, from_word) = unicode.split_prefix_where(rest, c => c.is_space())
-    (word, after) = unicode.split_prefix_where(from_word, c => not c.is_space())
-    rest = after
-
-    number = parse_list_number(word) else continue
-    if before.is_empty() or (number == 1 and before.ends_with(":")) or last == number - 1 {
-      found.starts.add(before.size)
-      found.stops.add(paragraph.size - after.size - 1)
-      last = number
-    }
-  }
-
-  found
-}
-
 proof fn chars_join(whole: Str, head: Str, tail: Str) {
   require whole.bytes == head.bytes + tail.bytes
   claim whole.char_list() == head.char_list() + tail.char_list()
@@ -229,24 +138,15 @@ proof fn keeps_first_word(text: Str, word: Size, cut: Size) {
   chars_join(text[..cut], text[..word], text[word..cut])
 }
 
-// Returns the size of the sentence at `start`. It goes on to its first word, and through any of
-// `speeches` or `asides` that opens after that.
-fn sentence_size(
-  paragraph: Str,
-  start: Size,
-  speeches: [Pair],
-  asides: [Pair],
-  numbers: ListNumbers,
-) -> Size {
+// Returns the size of the sentence at `start`, which goes on at least to its first word.
+fn sentence_size(paragraph: Str, start: Size, all_insets: [Inset]) -> Size {
   claim start + result == paragraph.size
     or (characters.has_word(paragraph[start..][..result])
       and characters.has_word(paragraph[start..][result..]))
 
   text = paragraph[start..]
   (marks, words) = unicode.split_prefix_where(text, c => not characters.is_spoken(c))
-  first_word = start + marks.size
-  var speech = PairTracker(speeches, first_word), aside = PairTracker(asides, first_word)
-  var rest = words
+  var tracker = InsetTracker(all_insets, start + marks.size), rest = words
   loop {
     invariant rest.size <= words.size
 
@@ -262,10 +162,11 @@ fn sentence_size(
       after: rest,
     }
 
-    // An aside may close along with its sentence, so it's only tested after the closers.
     (stop, end) = (paragraph.size - from_stops.size, paragraph.size - rest.size)
-    if speech.is_open_at(stop) or aside.is_open_at(end) or numbers.stops.has(stop) { continue }
-    if ending.ends_sentence(numbers.starts.has(end)) {
+    if tracker.encloses(stop, end) { continue }
+
+    (spaces, _) = unicode.split_prefix_where(rest, c => c.is_space())
+    if ending.ends_sentence(tracker.has_list_number_at(end + spaces.size)) {
       size = end - start
       if not characters.has_word(text[size..]) { return text.size }
 
@@ -282,9 +183,7 @@ pub fn split(paragraph: Str) -> List<Str> {
   // Marks are only a sentence by themselves if they're the whole paragraph.
   claim result.size == 1 or every sentence in result { characters.has_word(sentence) }
 
-  speeches = speeches_before_lowercase(paragraph)
-  asides = bracketed_asides(paragraph)
-  numbers = list_numbers(paragraph)
+  all_insets = insets.find_all(paragraph)
   var sentences = List<Str>(), rest = paragraph
   while not rest.is_empty() {
     invariant rest.size <= paragraph.size and rest == paragraph[paragraph.size - rest.size..]
@@ -292,7 +191,7 @@ pub fn split(paragraph: Str) -> List<Str> {
     invariant (sentences.size == 1 and rest.is_empty())
       or every sentence in sentences { characters.has_word(sentence) }
 
-    size = sentence_size(paragraph, paragraph.size - rest.size, speeches, asides, numbers)
+    size = sentence_size(paragraph, paragraph.size - rest.size, all_insets)
     sentences.push(rest[..size])
     rest = rest[size..]
   }
