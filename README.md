@@ -132,7 +132,7 @@ These steps are only tested:
 
 The tests compare the whole report with a separate model, on generated scripts and sheets that include malformed cues, with and without `--by-ear`. They do the same for `--lead-in`, on cues that have all three fields. They also run 3,000 cues against a 3 MB script, wrapped, with one paragraph to a line, by ear, and with lead-ins, and each run takes about a second. No rule is left to a check at run time.
 
-Sentence ends are a judgment, tuned for English. When in doubt the program keeps sentences together, as it does where a footnote mark follows the stop. But an abbreviation that it doesn't know, followed by a capital, ends a sentence early. The ones it knows are at the top of src/sentences.stet. A `_` or `*` between a word and its full stop makes no difference, so `Roe _v_. Wade` stays together, but one after a stop can hide an initial or an abbreviation, as in `_J._ Smith` and `_i_._e_. Tom`. A name with a stop in it, such as "Yahoo! Japan", ends a sentence early too. Marks before a paragraph's first letter or digit, such as an opening `“…`, belong to its first sentence.
+Sentence ends are a judgment, tuned for English. When in doubt the program keeps sentences together, as it does where a footnote mark follows the stop. But an abbreviation that it doesn't know, followed by a capital, ends a sentence early. The ones it knows are at the top of src/endings.stet. A `_` or `*` between a word and its full stop makes no difference, so `Roe _v_. Wade` stays together, but one after a stop can hide an initial or an abbreviation, as in `_J._ Smith` and `_i_._e_. Tom`. A name with a stop in it, such as "Yahoo! Japan", ends a sentence early too. Marks before a paragraph's first letter or digit, such as an opening `“…`, belong to its first sentence.
 
 A speech runs from “ to the next ”, or between straight double marks, paired in order within the paragraph. No stop inside it ends a sentence if that sentence has a word before the opening mark, and the first word after the closing mark, in the same paragraph, begins with a lowercase letter. So `She shouted “Stop! Thief!” and ran.` is one sentence. All other speech is divided at its stops, so that long speeches give short retakes. That includes speech in single marks, and speech that's never closed, so a retake from `She shouted ‘Stop! Thief!’ and ran.` is cut short.
 

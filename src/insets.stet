@@ -2,6 +2,7 @@
 // which don't end the sentence around them.
 import unicode
 import ./characters
+import ./endings { Ending }
 import ./lines
 
 type Kind = speech | aside | list_number
@@ -84,7 +85,7 @@ fn list_numbers(paragraph: Str) -> List<Inset> {
   found
 }
 
-// Follows a sentence's insets as its stops are read, in order.
+// Follows a sentence's insets as its endings are read, in order.
 pub type InsetTracker { remaining: [Inset] }
 
 // `insets` are from `find_all`. One that opens before the sentence's first word doesn't count, so
@@ -97,25 +98,24 @@ fn opening_from(insets: [Inset], at: Size) -> [Inset] {
   insets[insets.partition_point(inset => inset.open < at)..]
 }
 
-// Whether an inset keeps the stop at `stop` from ending the sentence at `end`.
-pub fn InsetTracker.encloses(edit self, stop: Size, end: Size) -> Bool {
+// Reads on to this ending, and returns whether it's inside an inset.
+pub fn InsetTracker.encloses(edit self, ending: Ending) -> Bool {
   while @remaining.first() is some(inset) {
-    if not inset.has_closed(stop, end) { return inset.open < stop }
+    if not inset.has_closed_by(ending) { return inset.open < ending.stop }
     @remaining = @remaining[1..]
   }
 
   false
 }
 
-fn Inset.has_closed(self, stop: Size, end: Size) -> Bool {
+fn Inset.has_closed_by(self, ending: Ending) -> Bool {
   match @kind {
-    :speech | :list_number => @close < stop
-    :aside => @close < end  // It may close after the stop, along with its sentence.
+    :speech | :list_number => @close < ending.stop
+    :aside => @close < ending.end  // It may close after the stop, along with its sentence.
   }
 }
 
-pub fn InsetTracker.has_list_number_at(self, at: Size) -> Bool {
-  opening_from(@remaining, at).first() is some(next)
-    and next.open == at
-    and next.kind is :list_number
+pub fn InsetTracker.is_list_number_after(self, ending: Ending) -> Bool {
+  next = opening_from(@remaining, ending.end).first() else return false
+  next.kind is :list_number and next.open == ending.next_start()
 }
