@@ -5,6 +5,7 @@ import ./placing { Finding, Placement, Quotation }
 import ./script { Passage, Script, Span }
 import ./sheet { Cue, Entry }
 import ./wording { Wording }
+import ./script_file
 
 // `is_by_ear` says whether cues could be matched by ear, even if none was.
 pub data EditList { retakes: List<Retake>, rejections: List<Rejection>, is_by_ear: Bool }
@@ -240,7 +241,7 @@ pub fn EditList.lead_in(self, script: Script, index: Size) -> Span? {
 // Whatever the script and the retakes are, a lead-in gives the narrator something to say.
 pub proof fn lead_ins_have_words(file: [u8], list: EditList, index: Size) {
   require index < list.retakes.size
-  claim if script.parse(file) returns parsed {
+  claim if script_file.parse(file) returns parsed {
     if list.lead_in(parsed, index) is some(span) {
       characters.has_word(parsed.paragraphs[span.paragraph].sentences[span.first].text)
     }

@@ -1,8 +1,10 @@
+import ./script_file
+
 const story = "[1] Ann rowed hard. Ben bailed. Cal slept. Dot sang.\n\n[2] Eve swam."
 
 // Each retake's text, followed by the lines of its cues.
 fn retakes(cues: [Str]) -> List<Text> {
-  parsed = script.parse(story)
+  parsed = script_file.parse(story)
   build(parsed, sheet.entries(cues.join("\n"))).retakes.map(retake => {
     "{parsed.text_of(retake.span).trim()} {retake.edits.map(each => each.cue.line)}"
   })
@@ -26,7 +28,7 @@ test "cues that cross sentences join the retakes that they touch" {
 }
 
 test "a rejected cue doesn't affect the others" {
-  list = build(script.parse(story), sheet.entries("oops\n1 | Ann | x\n1 | Zed | x"))
+  list = build(script_file.parse(story), sheet.entries("oops\n1 | Ann | x\n1 | Zed | x"))
   expect list.retakes.size == 1
   expect list.rejections.map(rejection => rejection.entry.line) == [1, 3]
   expect list.rejections[0].reason == :malformed(:too_few_fields)

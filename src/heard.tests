@@ -1,8 +1,9 @@
 import unicode
+import ./script_file
 
 // For each match by ear, the written wording from there on, and whether it's partial.
 fn matches(text: Str, quotation: Str) -> List<(Text, Bool)> {
-  written = script.parse("[1] {text}")
+  written = script_file.parse("[1] {text}")
   heard = Heard.of(written)
   sound = ear.wording_of(quotation)
   heard.script.passages(sound).map(passage => {

@@ -9,6 +9,7 @@ import ./heard { Heard }
 import ./report
 import ./script { Script }
 import ./sheet
+import ./script_file
 
 // Reads a pickup sheet against a script, and prints the sentences to retake in reading order.
 // Exits with 1 if any cue was rejected.
@@ -49,7 +50,7 @@ fn run(options: Options) -> Status {
       any read_file(script_name) returned script_bytes {
         sheet_name == options.sheet
           and script_name == options.script
-          and script.parse(script_bytes) returns read_script
+          and script_file.parse(script_bytes) returns read_script
           and io.printed()
             == report.render(
               read_script,
@@ -75,8 +76,8 @@ fn run(options: Options) -> Status {
   }
 
   entries = sheet.entries(read_file(options.sheet))
-  script_file = read_file(options.script)
-  parsed = script.parse(script_file) catch e {
+  contents = read_file(options.script)
+  parsed = script_file.parse(contents) catch e {
     message = "{options.script.text()}, line {e.line}: {report.explain_problem(e.problem)}"
     fail Failure { status: :bad_input, message }
   }

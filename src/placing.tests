@@ -1,3 +1,5 @@
+import ./script_file
+
 const story = """
   [1] The tide turned. A gull cried, and a gull answered.
 
@@ -22,7 +24,7 @@ fn described(placement: Placement) -> Text {
 }
 
 fn placed(number: Int, quotation: Str) -> Text {
-  described(place(script.parse(story), number, Wording.of(quotation)))
+  described(place(script_file.parse(story), number, Wording.of(quotation)))
 }
 
 test "a cue stays in its paragraph, even if others match too" {
@@ -48,7 +50,7 @@ test "a quotation that its own paragraph repeats is accepted only if the retake 
 
 test "a match that stops at a hyphen, wrapped or not, isn't partial" {
   hyphen = each("-", "-\n")
-  parsed = script.parse("[1] Poor un{hyphen}happy O’{hyphen}Brien.")
+  parsed = script_file.parse("[1] Poor un{hyphen}happy O’{hyphen}Brien.")
   expect place(parsed, 2, Wording.of(each("Poor un", "happy", "Brien"))) is :moved(_)
 }
 
@@ -96,7 +98,7 @@ table Link     | text: Str         | ties: Class? {
 test "a stale cue moves to its only match, unless that cuts a word or a number in two" {
   (left, link, right) = (each(Side.all), each(Link.all), each(Side.all))
   (a, mark, b) = (left.text, link.text, right.text)
-  parsed = script.parse("[1] It rained. We saw {a}{mark}{b} go by.")
+  parsed = script_file.parse("[1] It rained. We saw {a}{mark}{b} go by.")
   is_one = link.ties == left.class and link.ties == right.class
   for half in ["saw {a}", "saw {a}{mark}", "{mark}{b} go", "{b} go"] {
     expect (place(parsed, 2, Wording.of(half)) is :moved(_)) == not is_one
@@ -114,7 +116,7 @@ const dialogue = """
   """
 
 fn placed_by_ear(number: Int, quotation: Str) -> Text {
-  written = script.parse(dialogue)
+  written = script_file.parse(dialogue)
   finding = place_by_ear(written, Heard.of(written), number, Quotation.of(quotation))
   described(finding.placement) + if finding.is_by_ear { " by ear" } else { "" }
 }
@@ -165,7 +167,7 @@ test "but only if they can't be read as marks, and never in a stale cue" {
 }
 
 test "a cue that fits its paragraph with words left out isn't moved, even to an exact match" {
-  written = script.parse("[1] Wait for me now.\n[2] Wait... now.")
+  written = script_file.parse("[1] Wait for me now.\n[2] Wait... now.")
   expect described(
     place_by_ear(written, Heard.of(written), 1, Quotation.of("Wait... now")).placement
   ) == "in place [(0, 0)]"

@@ -1,8 +1,9 @@
 // Writes an edit list as text.
 import ./display { one_line }
 import ./edit_list { Edit, EditList, Reason, Rejection, Retake }
-import ./script { Problem, Script, Span }
+import ./script { Script, Span }
 import ./sheet { Fault }
+import ./script_file { Problem }
 
 table explain_fault(fault: Fault) -> Str {
   :not_utf8        => "the cue isn't valid UTF-8"

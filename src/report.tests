@@ -1,9 +1,10 @@
 import ./heard { Heard }
+import ./script_file
 
 const story = "[10] The tide\nturned. A gull cried to a gull.\n\n[20] The tide fell. The tide rose."
 
 fn report(cues: [u8]) -> Text {
-  parsed = script.parse(story)
+  parsed = script_file.parse(story)
   render(parsed, edit_list.build(parsed, sheet.entries(cues)))
 }
 
@@ -66,7 +67,7 @@ test "any bytes at all make a report that's safe to print" (before: List<u8>, af
 }
 
 test "so do they by ear, where the script is shown too" (cue: List<u8>, paragraph: Text) {
-  parsed = script.parse("[1] {paragraph.replace("\n", " ").replace("\r", " ")}")
+  parsed = script_file.parse("[1] {paragraph.replace("\n", " ").replace("\r", " ")}")
   entries = sheet.entries(concat(["1 | ", cue, " | x"]))
   text = render(parsed, edit_list.build(parsed, entries, Heard.of(parsed)))
   expect text.chars.all(c => c == '\n' or not c.is_unsafe_to_print())
