@@ -1,11 +1,9 @@
 // Turns a sheet's entries into retakes in reading order, and rejections.
-import ./characters
 import ./heard { Heard }
 import ./placing { Finding, Placement, Quotation }
 import ./script { Passage, Script, Span }
 import ./sheet { Cue, Entry }
 import ./wording { Wording }
-import ./script_file
 
 // `is_by_ear` says whether cues could be matched by ear, even if none was.
 pub data EditList { retakes: List<Retake>, rejections: List<Rejection>, is_by_ear: Bool }
@@ -115,11 +113,6 @@ fn judge(script: Script, heard: Heard?, entry: Entry) -> Outcome {
   }
 }
 
-// Whether `span` ends before `later` begins.
-fn is_before(span: Span, later: Span) -> Bool {
-  (span.paragraph, span.last) < (later.paragraph, later.first)
-}
-
 proof fn last_edits_come_last(retakes: [Retake]) {
   claim if retakes.last() is some(last) {
     all_edits(retakes) == all_edits(retakes[..retakes.size - 1]) + last.edits
@@ -157,7 +150,7 @@ fn combine(edits: [Edit]) -> List<Retake> {
 
     proof last_edits_come_last(retakes)
     span = next.passage.span
-    if edit retakes.last() is some(retake) and not is_before(retake.span, span) {
+    if edit retakes.last() is some(retake) and not retake.span.is_before(span) {
       retake.span.last = max(retake.span.last, span.last)
       retake.edits.push(next)
     } else {
@@ -211,39 +204,4 @@ pub fn build(script: Script, entries: [Entry], heard: Heard? = none) -> EditList
   }
 
   EditList { retakes: combine(edits), rejections, is_by_ear: heard is not none }
-}
-
-// The sentence to record as a run-up to the retake at `index`. No sentence is recorded twice, so a
-// retake that comes straight after another has none.
-pub fn EditList.lead_in(self, script: Script, index: Size) -> Span? {
-  require index < @retakes.size
-  spec span = @retakes[index].span
-  claim if result is some(sentence) { script.is_just_before(sentence, span) }
-
-  // The narrator never goes back over a sentence: a lead-in falls between two retakes.
-  claim if result is some(sentence) {
-    is_before(sentence, span) and (index == 0 or is_before(@retakes[index - 1].span, sentence))
-  }
-
-  // It's only left out if there's no sentence before, or the retake above has reached that one.
-  claim if result is none and not script.starts_with(span) {
-    index > 0 and any sentence: Span {
-      above = @retakes[index - 1].span
-      script.is_just_before(sentence, span)
-        and (sentence.paragraph, sentence.first) <= (above.paragraph, above.last)
-    }
-  }
-
-  sentence = try script.sentence_before(@retakes[index].span)
-  if index == 0 or is_before(@retakes[index - 1].span, sentence) { sentence } else { none }
-}
-
-// Whatever the script and the retakes are, a lead-in gives the narrator something to say.
-pub proof fn lead_ins_have_words(file: [u8], list: EditList, index: Size) {
-  require index < list.retakes.size
-  claim if script_file.parse(file) returns parsed {
-    if list.lead_in(parsed, index) is some(span) {
-      characters.has_word(parsed.paragraphs[span.paragraph].sentences[span.first].text)
-    }
-  }
 }

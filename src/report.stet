@@ -1,6 +1,7 @@
 // Writes an edit list as text.
 import ./display { one_line }
 import ./edit_list { Edit, EditList, Reason, Rejection, Retake }
+import ./lead_ins
 import ./script { Script, Span }
 import ./sheet { Fault }
 import ./script_file { Problem }
@@ -194,7 +195,7 @@ pub spec fn rejects_line(report: [u8], line: Int) -> Bool {
 
 pub fn render(script: Script, list: EditList, with_lead_ins: Bool = false) -> Text {
   claim every index, retake in list.retakes {
-    lead_in = if with_lead_ins { list.lead_in(script, index) } else { none }
+    lead_in = if with_lead_ins { lead_ins.find(script, list.retakes, index) } else { none }
     result.contains(retake_text(script, index + 1, retake, lead_in))
   }
 
@@ -209,7 +210,7 @@ pub fn render(script: Script, list: EditList, with_lead_ins: Bool = false) -> Te
   claim every rejection in list.rejections { rejects_line(result, rejection.entry.line) }
 
   retakes = List.filled_by(list.retakes.size, index => {
-    lead_in = if with_lead_ins { list.lead_in(script, index) } else { none }
+    lead_in = if with_lead_ins { lead_ins.find(script, list.retakes, index) } else { none }
     retake_text(script, index + 1, list.retakes[index], lead_in)
   })
 

@@ -45,6 +45,11 @@ pub data Sentence { text: Text, end: Size }
 // Whole sentences, from `first` to `last`. All three fields are indexes, not the script's numbers.
 pub data Span { paragraph: Size, first: Size, last: Size }
 
+// Whether it ends before `later` begins.
+pub fn Span.is_before(self, later: Span) -> Bool {
+  (@paragraph, @last) < (later.paragraph, later.first)
+}
+
 // One match for a quotation: the sentences that it touches, and where it starts in the wording.
 pub data Passage { span: Span, start: Size }
 
@@ -242,52 +247,4 @@ pub fn Paragraph.text(self) -> Text {
   claim result.bytes == @sentences.flat_map(sentence => sentence.text.bytes)
 
   @sentences.map(sentence => sentence.text).join("")
-}
-
-spec fn Paragraph.is_wordless(self) -> Bool {
-  every sentence in @sentences { not characters.has_word(sentence.text) }
-}
-
-pub spec fn Script.starts_with(self, span: Span) -> Bool {
-  span.first == 0 and every index, paragraph in @paragraphs {
-    if index < span.paragraph { paragraph.is_wordless() }
-  }
-}
-
-// `sentence` is one whole sentence, and no word comes between it and `span`.
-pub spec fn Script.is_just_before(self, sentence: Span, span: Span) -> Bool {
-  paragraph = @paragraphs.get(sentence.paragraph) else return false
-  sentence.first == sentence.last
-    and if sentence.paragraph == span.paragraph {
-      sentence.last + 1 == span.first
-    } else {
-      sentence.paragraph < span.paragraph
-        and not paragraph.is_wordless()
-        and sentence.last + 1 == paragraph.sentences.size
-        and span.first == 0
-        and every index, between in @paragraphs {
-          if sentence.paragraph < index < span.paragraph { between.is_wordless() }
-        }
-    }
-}
-
-fn Paragraph.has_word(self) -> Bool {
-  claim result == not @is_wordless()
-
-  @sentences.any(sentence => characters.has_word(sentence.text))
-}
-
-// Returns none if the span starts with the script's first sentence.
-pub fn Script.sentence_before(self, span: Span) -> Span? {
-  require span.paragraph < @paragraphs.size, span.first < @paragraphs[span.paragraph].sentences.size
-  claim (result is none) == @starts_with(span)
-  claim if result is some(sentence) { @is_just_before(sentence, span) }
-
-  if span.first > 0 {
-    return Span { paragraph: span.paragraph, first: span.first - 1, last: span.first - 1 }
-  }
-
-  paragraph = try @paragraphs[..span.paragraph].find_last_where(earlier => earlier.has_word())
-  last = @paragraphs[paragraph].sentences.size - 1
-  Span { paragraph, first: last, last }
 }
