@@ -1,11 +1,35 @@
 // A script as it's heard, with the way back to the script as it's written.
 import ./ear
-import ./script { Passage, Script }
+import ./script { Paragraph, Passage, Script }
 import ./wording { Wording }
 
 pub type Heard {
   pub readonly script: Script,
   places: List<List<Size>>,  // for each paragraph, what `written_places` returns
+}
+
+// The two have the same paragraphs and sentences, so a Span means the same in both.
+pub spec fn is_respelling_of(heard: Script, written: Script) -> Bool {
+  heard.paragraphs.size == written.paragraphs.size
+    and every index, paragraph in written.paragraphs {
+      respelling = heard.paragraphs[index]
+      respelling.number == paragraph.number
+        and respelling.sentences.size == paragraph.sentences.size
+        and every at, sentence in paragraph.sentences {
+          respelling.sentences[at].text == ear.respelled(sentence.text)
+        }
+    }
+}
+
+fn respelled_paragraph(written: Paragraph) -> Paragraph {
+  texts = written.sentences.map(sentence => ear.respelled(sentence.text))
+  Paragraph.of_sentences(written.number, texts.map(text => text[..]))
+}
+
+fn respelled_script(written: Script) -> Script {
+  claim is_respelling_of(result, written)
+
+  Script(written.paragraphs.map(paragraph => respelled_paragraph(paragraph)))
 }
 
 // Returns where each byte of the heard wording, and then its end, is in the written one. Respelling
@@ -26,9 +50,9 @@ fn written_places(written: Wording, heard: Wording) -> List<Size> {
 }
 
 pub fn Heard.of(written: Script) -> Heard {
-  claim result.script.is_respelling_of(written)
+  claim is_respelling_of(result.script, written)
 
-  respelled = written.respelled()
+  respelled = respelled_script(written)
   places = List.filled_by(written.paragraphs.size, index => {
     written_places(written.paragraphs[index].wording, respelled.paragraphs[index].wording)
   })

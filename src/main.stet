@@ -38,7 +38,7 @@ fn read_file(file: cli.File) -> List<u8> {
 // Only `--by-ear` pays for reading the script a second way.
 fn heard_if_asked(options: Options, written: Script) -> Heard? {
   claim (result is not none) == options.by_ear
-  claim if result is some(by_ear) { by_ear.script.is_respelling_of(written) }
+  claim if result is some(by_ear) { heard.is_respelling_of(by_ear.script, written) }
 
   if options.by_ear { Heard.of(written) } else { none }
 }

@@ -1,7 +1,7 @@
 // Decides which passage a cue means, or that it can't be told.
-part placing_by_ear
+part placing_by_ear, placing_pieces
 
-import ./script { Passage, Script }
+import ./script { Paragraph, Passage, Script, Span }
 import ./wording { Wording }
 
 pub type Placement = in_place(Passage) | moved(Passage) | refused(Refusal)

@@ -20,26 +20,6 @@ pub fn Finding.exact(take placement: Placement) -> Finding {
 
 fn Finding.by_ear(take placement: Placement) -> Finding { Finding { placement, is_by_ear: true } }
 
-// The quotation has two or more pieces, and a sentence of the named paragraph holds them.
-spec fn fits_in_pieces(script: Script, number: Int, pieces: [Wording]) -> Bool {
-  pieces.size >= 2 and any paragraph in script.paragraphs {
-    paragraph.number == number
-      and any at in 0..paragraph.sentences.size { paragraph.sentence_holds(at, pieces) }
-  }
-}
-
-spec fn Placement.is_right_for_pieces(
-  self,
-  script: Script,
-  number: Int,
-  pieces: [Wording],
-) -> Bool {
-  first = @passages().first() else return false
-  script.paragraphs.get(first.span.paragraph)?.number == number
-    and script.are_holders(@passages(), first.span.paragraph, pieces)
-    and (self is :in_place(_) or (self is :refused(:repeated(candidates)) and candidates.size >= 2))
-}
-
 spec fn Finding.is_right_if_stale(
   self,
   script: Script,
@@ -133,15 +113,6 @@ pub proof fn accepted_cues_stay(script: Script, heard: Heard, number: Int, quota
       place_by_ear(script, heard, number, quotation) == Finding { placement, is_by_ear: false }
     }
   }
-}
-
-// Places a quotation that leaves words out, which is only looked for in the paragraph it names.
-fn place_pieces(script: Script, number: Int, pieces: [Wording]) -> Placement? {
-  claim (result is not none) == fits_in_pieces(script, number, pieces)
-  claim if result is some(found) { found.is_right_for_pieces(script, number, pieces) }
-
-  if pieces.size < 2 { return none }
-  choose(script.sentences_holding(try script.find_paragraph(number), pieces))
 }
 
 fn place_stale_by_ear(script: Script, heard: Heard, exact: Wording, sound: Wording) -> Finding {

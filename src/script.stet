@@ -1,6 +1,5 @@
 // A script's paragraphs and sentences, and the passages in them that match a quotation.
 import ./characters
-import ./ear
 import ./sentences
 import ./wording { Wording }
 
@@ -70,7 +69,7 @@ pub fn Paragraph.new(number: Int, text: Str) -> Paragraph {
   Paragraph.of_sentences(number, sentences.split(text))
 }
 
-fn Paragraph.of_sentences(number: Int, texts: [Str]) -> Paragraph {
+pub fn Paragraph.of_sentences(number: Int, texts: [Str]) -> Paragraph {
   claim result.number == number
   claim result.sentences.flat_map(sentence => sentence.text.bytes)
     == texts.flat_map(text => text.bytes)
@@ -84,29 +83,6 @@ fn Paragraph.of_sentences(number: Int, texts: [Str]) -> Paragraph {
   }
 
   Paragraph { number, wording: whole, sentences: found }
-}
-
-fn Paragraph.respelled(self) -> Paragraph {
-  texts = @sentences.map(sentence => ear.respelled(sentence.text))
-  Paragraph.of_sentences(@number, texts.map(text => text[..]))
-}
-
-pub spec fn Script.is_respelling_of(self, written: Script) -> Bool {
-  @paragraphs.size == written.paragraphs.size and every index, paragraph in written.paragraphs {
-    heard = @paragraphs[index]
-    heard.number == paragraph.number
-      and heard.sentences.size == paragraph.sentences.size
-      and every at, sentence in paragraph.sentences {
-        heard.sentences[at].text == ear.respelled(sentence.text)
-      }
-  }
-}
-
-// The same paragraphs and sentences as they're heard, so a Span means the same in both scripts.
-pub fn Script.respelled(self) -> Script {
-  claim result.is_respelling_of(self)
-
-  Script { paragraphs: @paragraphs.map(paragraph => paragraph.respelled()) }
 }
 
 pub spec fn Paragraph.is_in_sentence(self, at: Int, index: Int) -> Bool {
@@ -179,53 +155,6 @@ pub fn Script.passages(self, quotation: Wording) -> List<Passage> {
 
   var passages = List<Passage>()
   for index in 0..@paragraphs.size { passages.append(@passages_in(index, quotation)) }
-
-  passages
-}
-
-pub spec fn Paragraph.sentence_holds(self, index: Int, pieces: [Wording]) -> Bool {
-  0 <= index < @sentences.size
-    and @wording.holds(
-      pieces,
-      if index == 0 { 0 } else { @sentences[index - 1].end },
-      @sentences[index].end,
-    )
-}
-
-// Whether `passages` has each sentence of the paragraph at `index` that holds the pieces once, and
-// nothing else.
-pub spec fn Script.are_holders(self, passages: [Passage], index: Int, pieces: [Wording]) -> Bool {
-  paragraph = @paragraphs.get(index) else return false
-  are_holders = every passage in passages {
-    passage.span.paragraph == index
-      and passage.span.last == passage.span.first
-      and paragraph.sentence_holds(passage.span.first, pieces)
-  }
-
-  are_all = every at in 0..paragraph.sentences.size {
-    if paragraph.sentence_holds(at, pieces) {
-      any passage in passages { passage.span.first == at }
-    }
-  }
-
-  are_in_order = every i in 1..passages.size { passages[i - 1].span.first < passages[i].span.first }
-  are_holders and are_all and are_in_order
-}
-
-// Returns a passage for each of the paragraph's sentences that holds all the pieces.
-pub fn Script.sentences_holding(self, index: Size, pieces: [Wording]) -> List<Passage> {
-  require index < @paragraphs.size, not pieces.is_empty()
-  claim @are_holders(result, index, pieces)
-
-  paragraph = @paragraphs[index]
-  var passages = List<Passage>(), from = 0
-  for at, sentence in paragraph.sentences {
-    if paragraph.wording.find_pieces(pieces, from, sentence.end) is some(start) {
-      passages.push(Passage { span: Span { paragraph: index, first: at, last: at }, start })
-    }
-
-    from = sentence.end
-  }
 
   passages
 }
