@@ -5,14 +5,15 @@ import ./script { Passage, Script, Span }
 import ./sheet { Cue, Entry }
 import ./wording { Wording }
 
-// `is_by_ear` says whether cues could be matched by ear, even if none was.
-pub data EditList { retakes: List<Retake>, rejections: List<Rejection>, is_by_ear: Bool }
+// `allows_by_ear` says that `--by-ear` was given, even if no cue needed it.
+pub data EditList { retakes: List<Retake>, rejections: List<Rejection>, allows_by_ear: Bool }
 
 // Sentences to record in one go, with all the cues that quote from them.
 pub data Retake { span: Span, edits: List<Edit> }
 
-// `place` is where the passage starts in the written paragraph, however it was found.
-pub data Edit { cue: Cue, passage: Passage, place: Size, is_moved: Bool, is_by_ear: Bool }
+// An accepted cue. `start` is where its match starts in the written paragraph's wording, however it
+// was found. `is_by_ear` says that no exact match was used, as it does in a Finding.
+pub data Edit { cue: Cue, span: Span, start: Size, is_moved: Bool, is_by_ear: Bool }
 
 pub data Rejection { entry: Entry, reason: Reason }
 pub type Reason = malformed(sheet.Fault) | unplaced(Cue, placing.Refusal)
@@ -30,7 +31,7 @@ pub spec fn are_in_reading_order(retakes: [Retake]) -> Bool {
 
 pub spec fn Retake.has_its_sentences(self) -> Bool {
   every each in @edits {
-    quoted = each.passage.span
+    quoted = each.span
     quoted.paragraph == @span.paragraph
       and @span.first <= quoted.first
       and quoted.last <= @span.last
@@ -39,17 +40,15 @@ pub spec fn Retake.has_its_sentences(self) -> Bool {
 
 pub spec fn Retake.has_no_other_sentences(self) -> Bool {
   not @edits.is_empty() and every sentence in @span.first..=@span.last {
-    any each in @edits {
-      each.passage.span.first <= sentence <= each.passage.span.last
-    }
+    any each in @edits { each.span.first <= sentence <= each.span.last }
   }
 }
 
 spec fn follows_rules(script: Script, heard: Heard?, cue: Cue, finding: Finding) -> Bool {
   opaque
   match heard {
-    some(by_ear) => Quotation.of(cue.quotation) returns _
-      and finding.is_right(script, by_ear, cue.paragraph, Quotation.of(cue.quotation))
+    some(as_heard) => Quotation.of(cue.quotation) returns _
+      and finding.is_right(script, as_heard, cue.paragraph, Quotation.of(cue.quotation))
     none => not finding.is_by_ear
       and Wording.of(cue.quotation) returns _
       and finding.placement.is_right(script, cue.paragraph, Wording.of(cue.quotation))
@@ -60,10 +59,12 @@ spec fn follows_rules(script: Script, heard: Heard?, cue: Cue, finding: Finding)
 // it was.
 pub spec fn Edit.is_right(self, script: Script, heard: Heard?, entry: Entry) -> Bool {
   opaque
-  placement: Placement = if @is_moved { :moved(@passage) } else { :in_place(@passage) }
-  entry.parse() returns cue
-    and cue == @cue
-    and follows_rules(script, heard, cue, Finding { placement, is_by_ear: @is_by_ear })
+  entry.parse() returns cue and cue == @cue and any passage: Passage {
+    placement: Placement = if @is_moved { :moved(passage) } else { :in_place(passage) }
+    passage.span == @span
+      and (@is_by_ear or passage.start == @start)
+      and follows_rules(script, heard, cue, Finding { placement, is_by_ear: @is_by_ear })
+  }
 }
 
 // The reason is true of this entry.
@@ -85,7 +86,8 @@ fn find(script: Script, heard: Heard?, cue: Cue) -> Finding {
   claim follows_rules(script, heard, cue, result)
 
   match heard {
-    some(by_ear) => placing.place_by_ear(script, by_ear, cue.paragraph, Quotation.of(cue.quotation))
+    some(as_heard) =>
+      placing.place_by_ear(script, as_heard, cue.paragraph, Quotation.of(cue.quotation))
     none => Finding.exact(placing.place(script, cue.paragraph, Wording.of(cue.quotation)))
   }
 }
@@ -101,13 +103,14 @@ fn judge(script: Script, heard: Heard?, entry: Entry) -> Outcome {
   Finding { placement, is_by_ear } = find(script, heard, cue)
   match placement {
     :in_place(passage) | :moved(passage) => {
-      place = if is_by_ear and heard is some(by_ear) {
-        by_ear.written_start(passage)
+      start = if is_by_ear and heard is some(as_heard) {
+        as_heard.written_start(passage)
       } else {
         passage.start
       }
 
-      :accepted(Edit { cue, passage, place, is_moved: placement is :moved(_), is_by_ear })
+      is_moved = placement is :moved(_)
+      :accepted(Edit { cue, span: passage.span, start, is_moved, is_by_ear })
     }
     :refused(refusal) => :rejected(:unplaced(cue, refusal))
   }
@@ -130,10 +133,7 @@ fn combine(edits: [Edit]) -> List<Retake> {
   claim every retake in result { retake.has_its_sentences() }
   claim every retake in result { retake.has_no_other_sentences() }
 
-  in_order = edits.sorted_by(each => {
-    (each.passage.span.paragraph, each.passage.span.first, each.place)
-  })
-
+  in_order = edits.sorted_by(each => (each.span.paragraph, each.span.first, each.start))
   var retakes = List<Retake>()
   for at, next in in_order {
     invariant all_edits(retakes) == in_order[..at]
@@ -143,13 +143,12 @@ fn combine(edits: [Edit]) -> List<Retake> {
 
     invariant if retakes.last() is some(retake) {
       every later in in_order[at..] {
-        (retake.span.paragraph, retake.span.first)
-          <= (later.passage.span.paragraph, later.passage.span.first)
+        (retake.span.paragraph, retake.span.first) <= (later.span.paragraph, later.span.first)
       }
     }
 
     proof last_edits_come_last(retakes)
-    span = next.passage.span
+    span = next.span
     if edit retakes.last() is some(retake) and not retake.span.is_before(span) {
       retake.span.last = max(retake.span.last, span.last)
       retake.edits.push(next)
@@ -203,5 +202,5 @@ pub fn build(script: Script, entries: [Entry], heard: Heard? = none) -> EditList
     }
   }
 
-  EditList { retakes: combine(edits), rejections, is_by_ear: heard is not none }
+  EditList { retakes: combine(edits), rejections, allows_by_ear: heard is not none }
 }

@@ -14,13 +14,16 @@ import ./script_file
 // Reads a pickup sheet against a script, and prints the sentences to retake in reading order.
 // Exits with 1 if any cue was rejected.
 data Options {
-  sheet: cli.File,  // the cues, each written as: 12 | the words quoted | the correction
+  sheet: cli.File,   // the cues, each written as: 12 | the words quoted | the correction
   script: cli.File,  // the paragraphs, each starting with its number, as in: [12] It rained.
-  by_ear: Bool,  // use when cues were typed as heard, without the script's punctuation or accents
+  // use when cues were typed as heard, without the script's punctuation or accents
+  allows_by_ear: Bool,
   lead_in: Bool,  // give the sentence before each retake, for the narrator to record as a run-up
 }
 
-Options is cli.Cli { sheet as "SHEET", script as "SCRIPT" }
+Options is cli.Cli {
+  sheet as "SHEET", script as "SCRIPT", allows_by_ear as "--by-ear"
+}
 
 table Status    | code: u8 {
   all_accepted  | 0
@@ -37,10 +40,10 @@ fn read_file(file: cli.File) -> List<u8> {
 
 // Only `--by-ear` pays for reading the script a second way.
 fn heard_if_asked(options: Options, written: Script) -> Heard? {
-  claim (result is not none) == options.by_ear
-  claim if result is some(by_ear) { heard.is_respelling_of(by_ear.script, written) }
+  claim (result is not none) == options.allows_by_ear
+  claim if result is some(as_heard) { heard.is_respelling_of(as_heard.script, written) }
 
-  if options.by_ear { Heard.of(written) } else { none }
+  if options.allows_by_ear { Heard.of(written) } else { none }
 }
 
 fn run(options: Options) -> Status {

@@ -133,7 +133,7 @@ fn paragraph_text(script: Script, number: Int) -> Text? {
   if text.is_empty() { none } else { "  Paragraph {number} reads: {text}\n" }
 }
 
-fn rejection_text(script: Script, rejection: Rejection, is_by_ear: Bool) -> Text {
+fn rejection_text(script: Script, rejection: Rejection, allows_by_ear: Bool) -> Text {
   claim rejects_line(result, rejection.entry.line)
   claim result.contains(
     "Rejected line {rejection.entry.line}: {explain(script, rejection.reason)}\n"
@@ -148,7 +148,7 @@ fn rejection_text(script: Script, rejection: Rejection, is_by_ear: Bool) -> Text
     }
   }
 
-  claim if is_by_ear and rejection.reason is :unplaced(cue, :not_found) {
+  claim if allows_by_ear and rejection.reason is :unplaced(cue, :not_found) {
     if paragraph_text(script, cue.paragraph) is some(text) { result.contains(text) }
   }
 
@@ -163,7 +163,7 @@ fn rejection_text(script: Script, rejection: Rejection, is_by_ear: Bool) -> Text
     lines += runs.map(same => candidate_text(script, same[0].span, same.size))
   }
 
-  if is_by_ear and rejection.reason is :unplaced(cue, :not_found) {
+  if allows_by_ear and rejection.reason is :unplaced(cue, :not_found) {
     if paragraph_text(script, cue.paragraph) is some(text) { lines.push(text) }
   }
 
@@ -174,11 +174,11 @@ fn summary(list: EditList) -> Text {
   accepted = list.retakes.sum(retake => retake.edits.size)
   moved = list.retakes.sum(retake => retake.edits.count(each => each.is_moved))
   marked = list.retakes.sum(retake => retake.edits.count(each => each.is_by_ear))
-  by_ear = if list.is_by_ear { ", {marked.with_commas()} by ear" } else { "" }
+  note = if list.allows_by_ear { ", {marked.with_commas()} by ear" } else { "" }
   rejected = list.rejections.size
   cues = (accepted + rejected).with_noun("cue", "cues")
   retakes = list.retakes.size.with_noun("retake", "retakes")
-  "{cues}: {accepted.with_commas()} accepted ({moved.with_commas()} moved{by_ear}) in {retakes}, "
+  "{cues}: {accepted.with_commas()} accepted ({moved.with_commas()} moved{note}) in {retakes}, "
     + "{rejected.with_commas()} rejected\n"
 }
 
@@ -200,7 +200,7 @@ pub fn render(script: Script, list: EditList, with_lead_ins: Bool = false) -> Te
   }
 
   claim every rejection in list.rejections {
-    result.contains(rejection_text(script, rejection, list.is_by_ear))
+    result.contains(rejection_text(script, rejection, list.allows_by_ear))
   }
 
   claim every retake in list.retakes {
@@ -214,6 +214,7 @@ pub fn render(script: Script, list: EditList, with_lead_ins: Bool = false) -> Te
     retake_text(script, index + 1, list.retakes[index], lead_in)
   })
 
-  rejections = list.rejections.map(rejection => rejection_text(script, rejection, list.is_by_ear))
+  rejections =
+    list.rejections.map(rejection => rejection_text(script, rejection, list.allows_by_ear))
   joined(retakes + rejections + [summary(list)])
 }
