@@ -59,12 +59,18 @@ spec fn follows_rules(script: Script, heard: Heard?, cue: Cue, finding: Finding)
 // it was.
 pub spec fn Edit.is_right(self, script: Script, heard: Heard?, entry: Entry) -> Bool {
   opaque
-  entry.parse() returns cue and cue == @cue and any passage: Passage {
-    placement: Placement = if @is_moved { :moved(passage) } else { :in_place(passage) }
-    passage.span == @span
-      and (@is_by_ear or passage.start == @start)
-      and follows_rules(script, heard, cue, Finding { placement, is_by_ear: @is_by_ear })
-  }
+  entry.parse() returns cue
+    and cue == @cue
+    and any passage: Passage { @is_placed_at(script, heard, passage) }
+}
+
+// The rules put the cue at `passage`. If that's by ear, the passage is one of the heard script.
+spec fn Edit.is_placed_at(self, script: Script, heard: Heard?, passage: Passage) -> Bool {
+  opaque
+  placement: Placement = if @is_moved { :moved(passage) } else { :in_place(passage) }
+  passage.span == @span
+    and (@is_by_ear or passage.start == @start)
+    and follows_rules(script, heard, @cue, Finding { placement, is_by_ear: @is_by_ear })
 }
 
 // The reason is true of this entry.
@@ -110,7 +116,9 @@ fn judge(script: Script, heard: Heard?, entry: Entry) -> Outcome {
       }
 
       is_moved = placement is :moved(_)
-      :accepted(Edit { cue, span: passage.span, start, is_moved, is_by_ear })
+      accepted = Edit { cue, span: passage.span, start, is_moved, is_by_ear }
+      prove accepted.is_placed_at(script, heard, passage)
+      :accepted(accepted)
     }
     :refused(refusal) => :rejected(:unplaced(cue, refusal))
   }
