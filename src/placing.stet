@@ -20,14 +20,6 @@ pub fn Refusal.candidates(self) -> List<Passage> {
   }
 }
 
-spec fn Placement.passages(self) -> [Passage] {
-  match self {
-    :in_place(passage) | :moved(passage) | :refused(:partial(passage)) => [passage]
-    :refused(:repeated(passages) | :ambiguous(passages)) => passages
-    :refused(:not_found) => []
-  }
-}
-
 spec fn is_stale(script: Script, number: Int, quotation: Wording) -> Bool {
   every paragraph in script.paragraphs {
     every at in 0..paragraph.wording.bytes.size {
@@ -102,22 +94,11 @@ fn move_to(only: Passage, is_partial: Bool) -> Placement {
 
 // Places a cue that names paragraph `number`. It's also stale if there's no such paragraph.
 pub fn place(script: Script, number: Int, quotation: Wording) -> Placement {
+  // This gives all the rules, including which passages come with each kind of answer.
   claim result.is_right(script, number, quotation)
 
   // A cue stays with its paragraph exactly when it isn't stale.
   claim (result is :in_place(_) | :refused(:repeated(_))) == not is_stale(script, number, quotation)
-  claim if result is :in_place(passage) {
-    script.is_match(passage, quotation)
-      and script.paragraphs[passage.span.paragraph].number == number
-  }
-
-  // A stale cue's fate depends on how many matches the whole script has, and it comes with them
-  // all.
-  claim if is_stale(script, number, quotation) {
-    script.has_exactly(result.passages(), quotation, 0, script.paragraphs.size)
-  }
-
-  claim if result is :refused(:ambiguous(candidates)) { candidates.size >= 2 }
 
   // The narrator is never sent to one place when the proofer may have meant another.
   claim if result is :moved(chosen) {

@@ -15,10 +15,14 @@ spec fn Placement.is_right_for_pieces(
   number: Int,
   pieces: [Wording],
 ) -> Bool {
-  first = @passages().first() else return false
-  script.paragraphs.get(first.span.paragraph)?.number == number
-    and are_holders(script, @passages(), first.span.paragraph, pieces)
-    and (self is :in_place(_) or (self is :refused(:repeated(candidates)) and candidates.size >= 2))
+  passages: [Passage] = match self {
+    :in_place(passage) => [passage]
+    :refused(:repeated(candidates)) if candidates.size >= 2 => candidates
+    else => return false
+  }
+
+  index = passages[0].span.paragraph
+  script.paragraphs.get(index)?.number == number and are_holders(script, passages, index, pieces)
 }
 
 // Places a quotation that leaves words out, which is only looked for in the paragraph it names.
