@@ -34,7 +34,7 @@ table Fragment | text: Str {
   chinese      | "他"
 }
 
-// The proof in wrapping.stet is about a text that's read in one piece.
+// The proof in wrapping.stet is about a text that's read all at once.
 test "reading a paragraph by sentences doesn't change its wording" (fragments: List<Fragment>) {
   text = fragments.map(fragment => fragment.text).join("")
   paragraph = Paragraph(1, text)

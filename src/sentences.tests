@@ -192,8 +192,8 @@ test "Chinese and Japanese need no space" {
   expect splits_at_bars(each("下雨了。|“走吧。”|他走了。", "「行こう！」と言った。|雨だ。"))
 }
 
-test "no text is lost or repeated" (pieces: List<Text>) {
-  paragraph = pieces.join(each(". ", "!” A", "。"))
+test "no text is lost or repeated" (parts: List<Text>) {
+  paragraph = parts.join(each(". ", "!” A", "。"))
   expect split(paragraph).join("") == paragraph
 }
 
@@ -315,8 +315,8 @@ fn modeled_split(paragraph: Str) -> List<Text> {
   var found = List<Text>(), start = 0, end = 0
   single = paragraph.replace("“", "‘").replace("”", "’").replace("\"", "'")
   braced = single.replace("(", `{`).replace("[", `{`).replace(")", `}`).replace("]", `}`)
-  for piece in split(braced) {
-    end += piece.char_count()
+  for part in split(braced) {
+    end += part.char_count()
     stop = chars[..end].find_last_where(c => c is '.' | '!') else 0
     is_in_speech = modeled_speeches(chars).any(((open, close)) => {
       start <= open < stop < close

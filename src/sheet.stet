@@ -24,12 +24,12 @@ fn fields(text: Str) -> List<Text> {
   claim if not text.has('\\') { result.map(field => field.bytes) == text.bytes.parts('|') }
 
   var found = List<Text>()
-  for piece in text.split('|') {
+  for part in text.split('|') {
     if edit found.last() is some(field) and field.ends_with("\\") {
       field.truncate(field.size - 1)
-      field.add("|{piece}")
+      field.add("|{part}")
     } else {
-      found.push(piece)
+      found.push(part)
     }
   }
 

@@ -3,16 +3,16 @@
 part of wording
 
 // A character that the text and the quotation share, and the filler that each has before it.
-pub spec data Piece { c: Char, in_text: List<Char>, in_quotation: List<Char> }
+pub spec data SharedChar { c: Char, in_text: List<Char>, in_quotation: List<Char> }
 
-pub spec fn text_chars(pieces: [Piece]) -> [Char] {
-  last = pieces.last() else return []
-  text_chars(pieces[..pieces.size - 1]) + last.in_text + [last.c]
+pub spec fn text_chars(common: [SharedChar]) -> [Char] {
+  last = common.last() else return []
+  text_chars(common[..common.size - 1]) + last.in_text + [last.c]
 }
 
-pub spec fn quotation_chars(pieces: [Piece]) -> [Char] {
-  last = pieces.last() else return []
-  quotation_chars(pieces[..pieces.size - 1]) + last.in_quotation + [last.c]
+pub spec fn quotation_chars(common: [SharedChar]) -> [Char] {
+  last = common.last() else return []
+  quotation_chars(common[..common.size - 1]) + last.in_quotation + [last.c]
 }
 
 // Any mix of spaces, line breaks, quotation marks, hyphens, dashes and unseen characters.
@@ -47,7 +47,7 @@ spec fn is_word_break(filler: [Char], at: Int) -> Bool {
 
 // The fillers may differ in any way, except that they can't make one word of two, or take an accent
 // from its letter.
-pub spec fn Piece.can_follow(self, previous: Char) -> Bool {
+pub spec fn SharedChar.can_follow(self, previous: Char) -> Bool {
   match characters.kind(@c) {
     :letter => characters.kind(previous) is :symbol
       or (can_divide(@in_text) and can_divide(@in_quotation))
@@ -57,10 +57,10 @@ pub spec fn Piece.can_follow(self, previous: Char) -> Bool {
   }
 }
 
-pub spec fn are_same_words(pieces: [Piece]) -> Bool {
-  (every piece in pieces {
-    is_kept(piece.c) and is_filler(piece.in_text) and is_filler(piece.in_quotation)
-  }) and every i in 1..pieces.size { pieces[i].can_follow(pieces[i - 1].c) }
+pub spec fn are_same_words(common: [SharedChar]) -> Bool {
+  (every each in common {
+    is_kept(each.c) and is_filler(each.in_text) and is_filler(each.in_quotation)
+  }) and every i in 1..common.size { common[i].can_follow(common[i - 1].c) }
 }
 
 // A word or a punctuation mark starts with `next`, when it follows `before` and then `filler`.
@@ -79,29 +79,29 @@ pub proof fn filler_never_hides_a_match(
   text: Str,
   quotation: Str,
   before: [Char],
-  pieces: [Piece],
+  common: [SharedChar],
   text_end: [Char],
   quotation_end: [Char],
   after: [Char],
 ) {
-  require folded(text).char_list() == before + text_chars(pieces) + text_end + after
-  require folded(quotation).char_list() == quotation_chars(pieces) + quotation_end
-  require not pieces.is_empty(), are_same_words(pieces)
+  require folded(text).char_list() == before + text_chars(common) + text_end + after
+  require folded(quotation).char_list() == quotation_chars(common) + quotation_end
+  require not common.is_empty(), are_same_words(common)
   require is_filler(text_end), is_filler(quotation_end)
-  require is_word_start(before, pieces[0].in_text, pieces[0].c)
-  require after.is_empty() or is_word_start(before + text_chars(pieces), text_end, after[0])
+  require is_word_start(before, common[0].in_text, common[0].c)
+  require after.is_empty() or is_word_start(before + text_chars(common), text_end, after[0])
 
   claim Wording.of(text).matches_at(Wording.of(quotation), bytes_of(before).size)
 
   // The match starts at a word's edge, and from there the two wordings agree.
-  middle = text_chars(pieces)
+  middle = text_chars(common)
   start = behind_after(:boundary, before)
-  word_start_is_an_edge(before, pieces[0].in_text, pieces[0].c)
-  pieces_agree(start, pieces)
+  word_start_is_an_edge(before, common[0].in_text, common[0].c)
+  wordings_agree(start, common)
 
   // The quotation has nothing more.
-  reads_in_parts(:boundary, quotation_chars(pieces), quotation_end)
-  filler_adds_nothing(behind_after(:boundary, quotation_chars(pieces)), quotation_end)
+  reads_in_parts(:boundary, quotation_chars(common), quotation_end)
+  filler_adds_nothing(behind_after(:boundary, quotation_chars(common)), quotation_end)
 
   // Whatever follows in the text starts a new word.
   reads_in_parts(:boundary, before, middle)
@@ -126,9 +126,9 @@ pub proof fn usual_filler_is_known(c: Char) {
 // Its conditions can be met, here by `a-\n“b c` in the text and `ab\nc` in the quotation.
 pub proof fn wrapped_and_quoted_words_are_the_same() {
   claim are_same_words([
-    Piece { c: 'a', in_text: [], in_quotation: [] },
-    Piece { c: 'b', in_text: ['-', '\n', '“'], in_quotation: [] },
-    Piece { c: 'c', in_text: [' '], in_quotation: ['\n'] },
+    SharedChar { c: 'a', in_text: [], in_quotation: [] },
+    SharedChar { c: 'b', in_text: ['-', '\n', '“'], in_quotation: [] },
+    SharedChar { c: 'c', in_text: [' '], in_quotation: ['\n'] },
   ])
 }
 
@@ -177,6 +177,27 @@ pub proof fn tied_words_match_partly(
 
 spec fn is_letter(c: Char) -> Bool { characters.kind(c) is :letter and not unicode.is_digit(c) }
 
+// The rest of this file is lemmas for the proofs above.
+
+// A text can be read a part at a time. The proofs on filler, whole words and tied words all use it.
+proof fn reads_in_parts(start: Behind, a: [Char], b: [Char]) {
+  claim behind_after(start, a + b) == behind_after(behind_after(start, a), b)
+  claim bytes_of(a + b) == bytes_of(a) + bytes_of(b)
+  claim joints_of(start, a + b) == joints_of(start, a) + joints_of(behind_after(start, a), b)
+
+  if not b.is_empty() { reads_in_parts(start, a, b[..b.size - 1]) }
+}
+
+// A text's first joint is its first character's. The proofs on filler and whole words use it.
+proof fn first_joint(start: Behind, chars: [Char]) {
+  require not chars.is_empty(), is_kept(chars[0])
+  claim joints_of(start, chars).size > 0
+  claim joint_before(characters.kind(chars[0]), start) == joints_of(start, chars)[0]
+
+  if chars.size > 1 { first_joint(start, chars[..chars.size - 1]) }
+}
+
+// Whether a character is tied doesn't depend on later ones. The proof on tied words uses it.
 proof fn first_is_tied(before: [Char], after: [Char]) {
   require not after.is_empty(), is_kept(after[0])
   claim bytes_of(before).size < tied_of(before + after).size
@@ -186,23 +207,7 @@ proof fn first_is_tied(before: [Char], after: [Char]) {
   if after.size > 1 { first_is_tied(before, after[..after.size - 1]) }
 }
 
-// The rest of this file is steps toward `filler_never_hides_a_match`.
-
-proof fn reads_in_parts(start: Behind, a: [Char], b: [Char]) {
-  claim behind_after(start, a + b) == behind_after(behind_after(start, a), b)
-  claim bytes_of(a + b) == bytes_of(a) + bytes_of(b)
-  claim joints_of(start, a + b) == joints_of(start, a) + joints_of(behind_after(start, a), b)
-
-  if not b.is_empty() { reads_in_parts(start, a, b[..b.size - 1]) }
-}
-
-proof fn first_joint(start: Behind, chars: [Char]) {
-  require not chars.is_empty(), is_kept(chars[0])
-  claim joints_of(start, chars).size > 0
-  claim joint_before(characters.kind(chars[0]), start) == joints_of(start, chars)[0]
-
-  if chars.size > 1 { first_joint(start, chars[..chars.size - 1]) }
-}
+// Those from here on only serve `filler_never_hides_a_match`.
 
 proof fn filler_adds_nothing(start: Behind, filler: [Char]) {
   require is_filler(filler)
@@ -250,7 +255,7 @@ proof fn joining_leaves_no_gap(filler: [Char]) {
 }
 
 // Reading a filler and then a character adds that character's bytes.
-proof fn reads_piece(start: Behind, earlier: [Char], filler: [Char], c: Char) {
+proof fn reads_filler_and_char(start: Behind, earlier: [Char], filler: [Char], c: Char) {
   require is_filler(filler), is_kept(c)
 
   spec behind = behind_after(behind_after(start, earlier), filler)
@@ -271,27 +276,27 @@ spec fn have_no_clash(ours: [Joint], theirs: [Joint]) -> Bool {
     and every index in 1..ours.size { not is_clash(ours[index], theirs[index]) }
 }
 
-proof fn pieces_agree(start: Behind, pieces: [Piece]) {
-  require not pieces.is_empty(), are_same_words(pieces)
-  require is_edge(behind_after(start, pieces[0].in_text), pieces[0].c)
+proof fn wordings_agree(start: Behind, common: [SharedChar]) {
+  require not common.is_empty(), are_same_words(common)
+  require is_edge(behind_after(start, common[0].in_text), common[0].c)
 
-  spec ours = text_chars(pieces)
-  spec theirs = quotation_chars(pieces)
+  spec ours = text_chars(common)
+  spec theirs = quotation_chars(common)
   claim bytes_of(ours) == bytes_of(theirs)
   claim behind_after(start, ours) == behind_after(:boundary, theirs)
   claim behind_after(start, ours) is :word | :boundary
-  claim if characters.kind(pieces[pieces.size - 1].c) is :symbol {
+  claim if characters.kind(common[common.size - 1].c) is :symbol {
     behind_after(start, ours) is :boundary
   }
 
   claim have_no_clash(joints_of(start, ours), joints_of(:boundary, theirs))
 
-  earlier = pieces[..pieces.size - 1]
-  last = pieces[pieces.size - 1]
-  reads_piece(start, text_chars(earlier), last.in_text, last.c)
-  reads_piece(:boundary, quotation_chars(earlier), last.in_quotation, last.c)
+  earlier = common[..common.size - 1]
+  last = common[common.size - 1]
+  reads_filler_and_char(start, text_chars(earlier), last.in_text, last.c)
+  reads_filler_and_char(:boundary, quotation_chars(earlier), last.in_quotation, last.c)
   if not earlier.is_empty() {
-    pieces_agree(start, earlier)
+    wordings_agree(start, earlier)
     behind = behind_after(start, text_chars(earlier))
     filler_adds_nothing(behind, last.in_text)
     filler_adds_nothing(behind, last.in_quotation)
