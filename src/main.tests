@@ -1,5 +1,6 @@
 // These tests run the real main on a simulated machine.
 import server/scenarios { CommandResult, run_command, start_command }
+import ./command_tests/helpers { expect_run }
 
 fn with_tool(scene: fn()) {
   files = [
@@ -64,15 +65,8 @@ test "a reader that goes away ends the tool with 141" with scenarios {
   })
 }
 
-fn expect_run(cues: Str, script_text: Str, expected: CommandResult) {
-  files = [("sheet", cues.bytes), ("script", script_text.bytes)]
-  scenarios.run(main, autostart: false, files: files, () => {
-    expect run_command("sheet script") == expected
-  })
-}
-
 test "a stale cue isn't moved into a longer word or number" with scenarios {
-  script_text = """
+  script = """
     [1] She lost the race.
 
     [2] She won’t go home.
@@ -109,11 +103,11 @@ test "a stale cue isn't moved into a longer word or number" with scenarios {
 
     """
 
-  expect_run(cues, script_text, CommandResult { exit_code: 1, stdout })
+  expect_run(cues, script, CommandResult { exit_code: 1, stdout })
 }
 
 test "a partial match counts in the cue's own paragraph, and as one of several" with scenarios {
-  script_text = """
+  script = """
     [1] It was Niamh's boat.
 
     [2] We can't stay.
@@ -153,7 +147,7 @@ test "a partial match counts in the cue's own paragraph, and as one of several" 
 
     """
 
-  expect_run(cues, script_text, CommandResult { exit_code: 1, stdout })
+  expect_run(cues, script, CommandResult { exit_code: 1, stdout })
 }
 
 test "a line that could begin a paragraph isn't joined to the one above" with scenarios {
@@ -167,7 +161,7 @@ test "a line that could begin a paragraph isn't joined to the one above" with sc
 }
 
 test "a script may have one paragraph to a line" with scenarios {
-  script_text = """
+  script = """
     # Chapter one
     [10] It rained.
     [20] and we ran.
@@ -204,7 +198,7 @@ test "a script may have one paragraph to a line" with scenarios {
 
     """
 
-  expect_run(cues, script_text, CommandResult { stdout })
+  expect_run(cues, script, CommandResult { stdout })
 }
 
 test "with one paragraph to a line, the numbers still have to rise" with scenarios {
@@ -216,7 +210,7 @@ test "with one paragraph to a line, the numbers still have to rise" with scenari
 }
 
 test "in a wrapped script, a number that's out of order or indented is text" with scenarios {
-  script_text = """
+  script = """
     [1] For the date of the
     crossing, see note
     [7] at the back.
@@ -245,11 +239,11 @@ test "in a wrapped script, a number that's out of order or indented is text" wit
 
     """
 
-  expect_run(cues, script_text, CommandResult { stdout })
+  expect_run(cues, script, CommandResult { stdout })
 }
 
 test "a stop inside speech doesn't cut the sentence around it" with scenarios {
-  script_text = """
+  script = """
     [1] It was dark. She shouted “Stop! Thief!” and ran. Nobody came.
 
     [2] "Go," he said. The sign read "Keep out. Bull in
@@ -285,11 +279,11 @@ test "a stop inside speech doesn't cut the sentence around it" with scenarios {
 
     """
 
-  expect_run(cues, script_text, CommandResult { stdout })
+  expect_run(cues, script, CommandResult { stdout })
 }
 
 test "other speech is still divided into short retakes" with scenarios {
-  script_text = """
+  script = """
     [1] “I came. I saw. I left,” she said.
 
     [2] Anna said, “It is late. We must go.” The door shut.
@@ -323,12 +317,12 @@ test "other speech is still divided into short retakes" with scenarios {
 
     """
 
-  expect_run(cues, script_text, CommandResult { stdout })
+  expect_run(cues, script, CommandResult { stdout })
 }
 
 test "an aside may still open or end a sentence, and dashes and unclosed brackets make none"
     with scenarios {
-  script_text = """
+  script = """
     [1] (It was late. Nobody cared.) Tom ran.
 
     [2] He hid (it was dark. Anna sang.
@@ -370,11 +364,11 @@ test "an aside may still open or end a sentence, and dashes and unclosed bracket
 
     """
 
-  expect_run(cues, script_text, CommandResult { stdout })
+  expect_run(cues, script, CommandResult { stdout })
 }
 
 test "a stale cue isn't moved into a time or a fraction" with scenarios {
-  script_text = """
+  script = """
     [1] Nobody slept.
 
     [2] We left at 10:30 sharp. Add 1/2 cup of milk. She counted: 40 sheep.
@@ -415,5 +409,5 @@ test "a stale cue isn't moved into a time or a fraction" with scenarios {
 
     """
 
-  expect_run(cues, script_text, CommandResult { exit_code: 1, stdout })
+  expect_run(cues, script, CommandResult { exit_code: 1, stdout })
 }

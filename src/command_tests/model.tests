@@ -1,7 +1,7 @@
 // Compares the command's report with a slow model that's written from the rules in NOTES.md. The
 // model works on lists of words, and shares no code with the program.
 import server/scenarios { run_command }
-import ./main
+import ../main
 
 // There are few words, so that quotations often match several passages.
 table Word | text: Str {

@@ -1,13 +1,6 @@
-// Runs the real main with and without --by-ear, on a simulated machine.
-import server/scenarios { CommandResult, run_command }
-import ./main
-
-fn expect_run(options: Str, cues: Str, script: Str, expected: CommandResult) {
-  files = [("sheet", cues.bytes), ("script", script.bytes)]
-  scenarios.run(main.main, autostart: false, files: files, () => {
-    expect run_command("{options}sheet script") == expected
-  })
-}
+// What --by-ear changes in the report.
+import server/scenarios { CommandResult }
+import ./helpers { expect_run }
 
 test "cues that were quoted by ear are placed, and marked" with scenarios {
   script = """
@@ -54,7 +47,7 @@ test "cues that were quoted by ear are placed, and marked" with scenarios {
 
     """
 
-  expect_run("--by-ear ", cues, script, CommandResult { stdout })
+  expect_run(cues, script, CommandResult { stdout }, options: "--by-ear")
 }
 
 test "without the option they aren't" with scenarios {
@@ -97,7 +90,7 @@ test "without the option they aren't" with scenarios {
 
     """
 
-  expect_run("", cues, script, CommandResult { exit_code: 1, stdout })
+  expect_run(cues, script, CommandResult { exit_code: 1, stdout })
 }
 
 test "an exact match comes first, and matches by ear have to need the same retake" with scenarios {
@@ -142,7 +135,7 @@ test "an exact match comes first, and matches by ear have to need the same retak
 
     """
 
-  expect_run("--by-ear ", cues, script, CommandResult { exit_code: 1, stdout })
+  expect_run(cues, script, CommandResult { exit_code: 1, stdout }, options: "--by-ear")
 }
 
 test "a stale cue moves only if one passage matches by ear, and that isn't partial" with scenarios {
@@ -187,7 +180,7 @@ test "a stale cue moves only if one passage matches by ear, and that isn't parti
 
     """
 
-  expect_run("--by-ear ", cues, script, CommandResult { exit_code: 1, stdout })
+  expect_run(cues, script, CommandResult { exit_code: 1, stdout }, options: "--by-ear")
 }
 
 test "cues of all kinds share a retake, in the order of their places and then of the sheet"
@@ -226,7 +219,7 @@ test "cues of all kinds share a retake, in the order of their places and then of
 
     """
 
-  expect_run("--by-ear ", cues, script, CommandResult { stdout })
+  expect_run(cues, script, CommandResult { stdout }, options: "--by-ear")
 }
 
 test "marks inside a word may or may not divide it, but symbols and spaces still count"
@@ -281,7 +274,7 @@ test "marks inside a word may or may not divide it, but symbols and spaces still
 
     """
 
-  expect_run("--by-ear ", cues, script, CommandResult { exit_code: 1, stdout })
+  expect_run(cues, script, CommandResult { exit_code: 1, stdout }, options: "--by-ear")
 }
 
 test "dots stand for words left out of one sentence, in the named paragraph only" with scenarios {
@@ -332,7 +325,7 @@ test "dots stand for words left out of one sentence, in the named paragraph only
 
     """
 
-  expect_run("--by-ear ", cues, script, CommandResult { exit_code: 1, stdout })
+  expect_run(cues, script, CommandResult { exit_code: 1, stdout }, options: "--by-ear")
 }
 
 test "spaced dots stand for no words" with scenarios {
@@ -355,7 +348,12 @@ test "spaced dots stand for no words" with scenarios {
 
     """
 
-  expect_run("--by-ear ", cues, "[1] The tide ran out.", CommandResult { exit_code: 1, stdout })
+  expect_run(
+    cues,
+    "[1] The tide ran out.",
+    CommandResult { exit_code: 1, stdout },
+    options: "--by-ear",
+  )
 }
 
 test "when nothing matches, the named paragraph is shown if it exists and has text" with scenarios {
@@ -404,7 +402,7 @@ test "when nothing matches, the named paragraph is shown if it exists and has te
 
     """
 
-  expect_run("--by-ear ", cues, script, CommandResult { exit_code: 1, stdout })
+  expect_run(cues, script, CommandResult { exit_code: 1, stdout }, options: "--by-ear")
 }
 
 test "by ear too, a stale cue isn't moved into a time or a fraction" with scenarios {
@@ -438,5 +436,5 @@ test "by ear too, a stale cue isn't moved into a time or a fraction" with scenar
 
     """
 
-  expect_run("--by-ear ", cues, script, CommandResult { exit_code: 1, stdout })
+  expect_run(cues, script, CommandResult { exit_code: 1, stdout }, options: "--by-ear")
 }

@@ -1,13 +1,6 @@
-// Runs the real main with and without --lead-in, on a simulated machine.
-import server/scenarios { CommandResult, run_command }
-import ./main
-
-fn expect_run(options: Str, cues: Str, script: Str, expected: CommandResult) {
-  files = [("sheet", cues.bytes), ("script", script.bytes)]
-  scenarios.run(main.main, autostart: false, files: files, () => {
-    expect run_command("{options}sheet script") == expected
-  })
-}
+// Which sentence --lead-in gives, and when it gives none.
+import server/scenarios { CommandResult }
+import ./helpers { expect_run }
 
 test "each retake gets the sentence before it" with scenarios {
   script = """
@@ -38,7 +31,7 @@ test "each retake gets the sentence before it" with scenarios {
 
     """
 
-  expect_run("--lead-in ", cues, script, CommandResult { stdout })
+  expect_run(cues, script, CommandResult { stdout }, options: "--lead-in")
 }
 
 test "at the start of a paragraph, it comes from the nearest earlier one that has text"
@@ -68,7 +61,7 @@ test "at the start of a paragraph, it comes from the nearest earlier one that ha
 
     """
 
-  expect_run("--lead-in ", cues, script, CommandResult { stdout })
+  expect_run(cues, script, CommandResult { stdout }, options: "--lead-in")
 }
 
 test "the script's first sentence has no lead-in" with scenarios {
@@ -100,7 +93,7 @@ test "the script's first sentence has no lead-in" with scenarios {
 
     """
 
-  expect_run("--lead-in ", cues, script, CommandResult { stdout })
+  expect_run(cues, script, CommandResult { stdout }, options: "--lead-in")
 }
 
 test "a lead-in is one whole sentence, printed as the retake's own are" with scenarios {
@@ -129,7 +122,7 @@ test "a lead-in is one whole sentence, printed as the retake's own are" with sce
 
     """
 
-  expect_run("--lead-in ", cues, script, CommandResult { stdout })
+  expect_run(cues, script, CommandResult { stdout }, options: "--lead-in")
 }
 
 test "by ear too, a moved cue gets the lead-in of its new place" with scenarios {
@@ -169,7 +162,7 @@ test "by ear too, a moved cue gets the lead-in of its new place" with scenarios 
 
     """
 
-  expect_run("--by-ear --lead-in ", cues, script, CommandResult { exit_code: 1, stdout })
+  expect_run(cues, script, CommandResult { exit_code: 1, stdout }, options: "--by-ear --lead-in")
 }
 
 test "rejections have no lead-ins" with scenarios {
@@ -201,7 +194,7 @@ test "rejections have no lead-ins" with scenarios {
 
     """
 
-  expect_run("--lead-in ", cues, script, CommandResult { exit_code: 1, stdout })
+  expect_run(cues, script, CommandResult { exit_code: 1, stdout }, options: "--lead-in")
 }
 
 test "without the option, nor do retakes" with scenarios {
@@ -225,7 +218,7 @@ test "without the option, nor do retakes" with scenarios {
 
     """
 
-  expect_run("", cues, script, CommandResult { stdout })
+  expect_run(cues, script, CommandResult { stdout })
 }
 
 test "a sentence that's retaken isn't recorded again as a lead-in" with scenarios {
@@ -271,7 +264,7 @@ test "a sentence that's retaken isn't recorded again as a lead-in" with scenario
 
     """
 
-  expect_run("--lead-in ", cues, script, CommandResult { stdout })
+  expect_run(cues, script, CommandResult { stdout }, options: "--lead-in")
 }
 
 test "a stop inside an aside cuts neither a retake nor a lead-in" with scenarios {
@@ -312,7 +305,7 @@ test "a stop inside an aside cuts neither a retake nor a lead-in" with scenarios
 
     """
 
-  expect_run("--lead-in ", cues, script, CommandResult { stdout })
+  expect_run(cues, script, CommandResult { stdout }, options: "--lead-in")
 }
 
 test "an abbreviation in italics cuts neither a retake nor a lead-in" with scenarios {
@@ -344,7 +337,7 @@ test "an abbreviation in italics cuts neither a retake nor a lead-in" with scena
 
     """
 
-  expect_run("--lead-in ", cues, script, CommandResult { stdout })
+  expect_run(cues, script, CommandResult { stdout }, options: "--lead-in")
 }
 
 test "a list's numbers go with their own items" with scenarios {
@@ -393,7 +386,7 @@ test "a list's numbers go with their own items" with scenarios {
 
     """
 
-  expect_run("--lead-in ", cues, script, CommandResult { stdout })
+  expect_run(cues, script, CommandResult { stdout }, options: "--lead-in")
 }
 
 test "a paragraph's opening marks belong to its first sentence" with scenarios {
@@ -427,7 +420,7 @@ test "a paragraph's opening marks belong to its first sentence" with scenarios {
 
     """
 
-  expect_run("--lead-in ", cues, script, CommandResult { stdout })
+  expect_run(cues, script, CommandResult { stdout }, options: "--lead-in")
 }
 
 test "a paragraph with no letter or digit is passed over, unless it's retaken" with scenarios {
@@ -489,5 +482,5 @@ test "a paragraph with no letter or digit is passed over, unless it's retaken" w
 
     """
 
-  expect_run("--lead-in ", cues, script, CommandResult { stdout })
+  expect_run(cues, script, CommandResult { stdout }, options: "--lead-in")
 }
