@@ -11,3 +11,8 @@ pub fn with_files(sheet: [u8], script: Str, scene: fn()) {
 pub fn expect_run(cues: Str, script: Str, expected: CommandResult, options: Str = "") {
   with_files(cues, script, () => { expect run_command("{options} sheet script") == expected })
 }
+
+// What the command does when it can't use a file.
+pub fn refusal(message: Str) -> CommandResult {
+  CommandResult { exit_code: 2, stderr: "pickups: {message}\n" }
+}
