@@ -11,13 +11,13 @@ test "a mark that can't be heard may or may not divide a word" {
   expect wording_of("“{mark} — {mark}”").is_empty()
 }
 
-test "so contractions, initials and numbers match without their marks" {
+test "by ear, contractions, initials and numbers match without their marks" {
   expect are_alike("dont", "don't")
   expect are_alike("USA", "U.S.A.")
   expect are_alike("1500", "1,500")
 }
 
-test "a full stop between two digits is a space" {
+test "by ear, a full stop between two digits is a space" {
   expect count(each("3.5", "3\u{2060}.\u{2060}5"), "35") == 0
   expect count("35", "3.5") == 0
   expect count("٣.٥", "٣٥") == 0
@@ -26,12 +26,12 @@ test "a full stop between two digits is a space" {
   expect are_alike("no.5 3.a 1,500", "no5 3a 1500")
 }
 
-test "accents on the letters a to z don't count" {
+test "by ear, accents on the letters a to z don't count" {
   expect are_alike("cafe", each("café", "CAFÉ", "cafe\u{301}", "cafe\u{2060}\u{301}"))
   expect are_alike("Nguyen Istanbul garcon q", "Nguyễn İstanbul garçon q\u{301}\u{323}")
 }
 
-test "other accents, symbols and spelling do" {
+test "by ear, symbols, spelling and accents on letters outside a to z still count" {
   (text, quotation) = each(
     ("мой", "мои"),
     ("ά", "α"),
@@ -49,7 +49,7 @@ test "other accents, symbols and spelling do" {
   expect count(text, quotation) == 0 and count(quotation, text) == 0
 }
 
-test "the stroke in a letter is spelling" {
+test "by ear, the stroke in a letter is spelling" {
   (stroked, plain) = each(("Søren", "Soren"), ("Łukasz", "Lukasz"), ("Đakovo", "Dakovo"))
   expect count(stroked, plain) == 0 and count(plain, stroked) == 0
   expect count(stroked, stroked) == 1

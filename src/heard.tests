@@ -17,7 +17,7 @@ test "a match by ear starts at its first word" {
     == [("élan),q\u{301}?да._élan_!", false), ("élan_!", false)]
 }
 
-test "it's partial where the written script ties a word or a number together" {
+test "a match by ear is partial where the written script ties a word or a number together" {
   text = "No, José’s 1,500 men, 3.5 miles off, won’t. Dogs’ U.S.A. had ７，７ go."
   tied = each("no Jose", "s 1500", "500 men", "men 3", "5 miles", "off won", "had ７", "，７ go")
   expect matches(text, tied) is [(_, true)]
@@ -38,4 +38,6 @@ test "every character that's heard has a place in the written text" {
   }
 }
 
-test "and so it has in any text" (text: Text) { expect_pairing(text) }
+test "in any text, all that's heard has a place in what's written" (text: Text) {
+  expect_pairing(text)
+}

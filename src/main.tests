@@ -24,13 +24,13 @@ const retake = """
 
   """
 
-test "it exits with 0 when every cue is accepted" with scenarios {
+test "the command exits with 0 when every cue is accepted" with scenarios {
   with_tool(() => {
     expect run_command("good script") == CommandResult { stdout: retake }
   })
 }
 
-test "it exits with 1 when one is rejected, and still lists the others" with scenarios {
+test "the command exits with 1 when a cue is rejected, and still lists the others" with scenarios {
   with_tool(() => {
     result = run_command("mixed script")
     expect result.exit_code == 1 and result.stderr == ""
@@ -38,7 +38,7 @@ test "it exits with 1 when one is rejected, and still lists the others" with sce
   })
 }
 
-test "it exits with 2, and prints no list, when it can't use a file" with scenarios {
+test "the command exits with 2, and prints no list, when it can't use a file" with scenarios {
   with_tool(() => {
     expect run_command(each("x script", "good x")) == refusal("\"x\": no such file or folder")
     expect run_command("good shuffled")

@@ -139,13 +139,13 @@ test "a stale cue moves to its only match by ear, unless that's partial" {
   expect placed_by_ear(1, "the moon") == "not found [] by ear"
 }
 
-test "if that match is exact, it keeps the marks at its ends" {
+test "if a stale cue's only match by ear is also exact, it keeps the marks at its ends" {
   expect placed_by_ear(1, "! The café") == "moved [(1, 1)]"
   expect placed_by_ear(1, "! The cafe") == "moved [(1, 2)] by ear"
   expect placed_by_ear(1, "dear, won") == "partial [(1, 3)]"
 }
 
-test "a quotation with nothing but marks is only matched exactly" {
+test "by ear, a quotation with nothing but marks is only matched exactly" {
   expect placed_by_ear(2, "?") == "in place [(1, 3)]"
   expect placed_by_ear(1, "?") == "moved [(1, 3)]"
   expect placed_by_ear(1, ";") == "not found []"
@@ -159,7 +159,7 @@ test "dots may stand for words that were left out of one sentence" {
     == "not found [] by ear"
 }
 
-test "but only if they can't be read as marks, and never in a stale cue" {
+test "dots stand for words only if they can't be read as marks, and never in a stale cue" {
   expect placed_by_ear(1, "come ... in tom goes") == "in place [(0, 4)] by ear"
   expect placed_by_ear(1, "could ... come") == "in place [(0, 2)] by ear"
   expect placed_by_ear(1, "they ... thief") == "not found [] by ear"

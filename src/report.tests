@@ -66,7 +66,10 @@ test "any bytes at all make a report that's safe to print" (before: List<u8>, af
   expect text.chars.all(c => c == '\n' or not c.is_unsafe_to_print())
 }
 
-test "so do they by ear, where the script is shown too" (cue: List<u8>, paragraph: Text) {
+test "a report by ear, which may show a whole paragraph, is safe to print" (
+  cue: List<u8>,
+  paragraph: Text,
+) {
   parsed = script_file.parse("[1] {paragraph.replace("\n", " ").replace("\r", " ")}")
   entries = sheet.entries(concat(["1 | ", cue, " | x"]))
   text = render(parsed, edit_list.build(parsed, entries, Heard.of(parsed)))

@@ -18,7 +18,7 @@ test "a stop, a question mark or an exclamation mark ends a sentence" {
   )
 }
 
-test "abbreviations, initials and numbers don't" {
+test "the stop in an abbreviation, an initial or a number doesn't cut its sentence" {
   expect splits_at_bars(
     each(
       "Mr. Hale met Dr. Okafor in St. Ives.| Both left.",
@@ -32,7 +32,7 @@ test "abbreviations, initials and numbers don't" {
   )
 }
 
-test "but a `_` after a stop can hide one" {
+test "a `_` after a stop can hide an initial or an abbreviation" {
   expect splits_at_bars(each("He met _J._| Smith.", "Ask a man, _i_._e_.| Tom."))
 }
 
@@ -47,7 +47,7 @@ test "a list number starts its item" {
   )
 }
 
-test "other ways to number a list aren't known" {
+test "a list isn't known after a stop or a mark, past 99, or in the form `1)`" {
   expect splits_at_bars(
     each(
       "Do this. 1.| Heat it. 2.| Mix it.",
@@ -72,7 +72,7 @@ test "speech stays with the words that say who spoke" {
   )
 }
 
-test "a speech in the middle of a sentence isn't divided" {
+test "a speech in double marks in the middle of a sentence isn't divided" {
   expect splits_at_bars(
     each(
       "He asked, “Why? Why me?” and left.| Ben stayed.",
@@ -85,7 +85,7 @@ test "a speech in the middle of a sentence isn't divided" {
   )
 }
 
-test "any other speech is" {
+test "a speech is divided unless it's in double marks, after a word and before a lowercase one" {
   expect splits_at_bars(
     each(
       "Ben sat.| —“I came.| I saw,” she said.",
@@ -111,7 +111,7 @@ test "an aside in the middle of a sentence isn't divided" {
   )
 }
 
-test "one between dashes is, and so is a name that has a stop" {
+test "a stop ends a sentence even between two dashes, or inside a name" {
   expect splits_at_bars(
     each("The captain—God help him!| I never liked him—went below.", "She joined Yahoo!| Japan.")
   )
@@ -128,7 +128,7 @@ test "a closing mark with a space before it stays with its sentence" {
   )
 }
 
-test "an opening mark after a space starts the next one" {
+test "an opening mark after a space starts the next sentence" {
   expect splits_at_bars(
     each(
       "“Go.”| ’Tis late.",
@@ -188,11 +188,11 @@ test "a word that's broken, or has its accents typed apart, doesn't end a senten
   expect split(sentence) == [sentence]
 }
 
-test "Chinese and Japanese need no space" {
+test "a Chinese or Japanese sentence needs no space after its stop" {
   expect splits_at_bars(each("下雨了。|“走吧。”|他走了。", "「行こう！」と言った。|雨だ。"))
 }
 
-test "no text is lost or repeated" (parts: List<Text>) {
+test "dividing a paragraph into sentences loses and repeats no text" (parts: List<Text>) {
   paragraph = parts.join(each(". ", "!” A", "。"))
   expect split(paragraph).join("") == paragraph
 }
@@ -352,7 +352,9 @@ table Bracket  | text: Str {
 
 type Run = List<Token> where it.size <= 4
 
-test "and so is any mix of those with brackets" (runs: List<(Run, Bracket)>) {
+test "any mix of words, stops, double marks and brackets is divided as the model says" (
+  runs: List<(Run, Bracket)>,
+) {
   paragraph =
     runs.map(((run, bracket)) => run.map(token => token.text).join("") + bracket.text).join("")
   expect split(paragraph).map(sentence => Text(sentence)) == modeled_split(paragraph)

@@ -39,7 +39,7 @@ test "a comment doesn't hide a cue that follows a line separator" {
   expect starting_lines("# Chapter 1\u{2028}1 | at dusk | not dust") == [1]
 }
 
-test "each fault is named" {
+test "a malformed cue is refused with the fault that it has" {
   expect cues(each("oops", "1 | a")) fails :too_few_fields
   expect cues("1 | a | b | c") fails :too_many_fields
   expect cues(each("", "x", "-1", "#1", "99999999999999999999") + "| a | b") fails :bad_number

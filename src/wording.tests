@@ -15,7 +15,7 @@ test "line wrapping doesn't hide a match" {
   expect are_alike("コーヒー", "コー\nヒー")
 }
 
-test "nor does wrapping among the wide digits and letters, or the narrow kana, of Japanese" {
+test "wrapping among wide digits, wide letters or narrow kana doesn't hide a match" {
   expect are_alike("２０２４年", "２０\n２４年")
   expect are_alike("ＮＨＫの", "Ｎ\nＨＫの")
   expect are_alike("ﾃﾞｰﾀ", "ﾃﾞ\nｰﾀ")
@@ -29,21 +29,21 @@ test "quotation marks don't hide a match" {
   expect are_alike("他说「你好」", "他说“你好”")
 }
 
-test "nor does a quotation mark next to a hyphen, or inside a word" {
+test "a quotation mark next to a hyphen, or inside a word, doesn't hide a match" {
   expect are_alike(
     each("antiwar", "anti-war", "anti war"),
     each("anti-“war”", "“anti”-war", "anti-\n'war'", "‘anti’-\n‘war’", "anti“war”", "«anti»war"),
   )
 }
 
-test "nor does a line that breaks at an unseen place inside a word" {
+test "a line that breaks at an unseen place inside a word doesn't hide a match" {
   expect are_alike(
     "antiwar",
     "anti" + each("\u{200b}\n", "\u{ad}-\n", "\u{ad}\u{ad}\n", "\u{ad}\n“", "”\u{ad}\n") + "war",
   )
 }
 
-test "nor do capitals, ligatures, invisible characters or the way an accent was typed" {
+test "capitals, ligatures, invisible characters and the way an accent was typed hide no match" {
   expect are_alike("The Café", "the cafe\u{301}")
   expect are_alike("ﬁne… Straße", "fine . . . STRASSE")
   expect are_alike("harbour", "har\u{ad}bo\u{200b}ur")
@@ -59,7 +59,7 @@ test "only whole words match" {
   expect count("Niamh’s well-known boat", each("Niamh", "known boat", "well known")) == 1
 }
 
-test "accents and other punctuation have to match" {
+test "accents and commas count in an exact match" {
   expect count("résumé", "resume") == 0
   expect count("Let's eat, Grandma", "eat Grandma") == 0
 }
@@ -159,7 +159,7 @@ test "folding leaves each space, quotation mark, hyphen and dash as one of its k
   }
 }
 
-test "a line break that the report closes up doesn't hide a match either" {
+test "a line break that the report closes up doesn't hide a match" {
   for code in 0..0x20000 {
     c = Char.of(u32(code)) else continue
     is_written = unicode.is_letter(c) or unicode.is_digit(c)

@@ -50,7 +50,7 @@ test "cues that were quoted by ear are placed, and marked" with scenarios {
   expect_run(cues, script, CommandResult { stdout }, options: "--by-ear")
 }
 
-test "without the option they aren't" with scenarios {
+test "without --by-ear, cues that were quoted by ear are rejected or moved away" with scenarios {
   script = """
     [1] “Yes, sir,” said Dr. Okonkwo. “I don’t think the _Marguerite_ will
     sail.”
@@ -222,7 +222,7 @@ test "cues of all kinds share a retake, in the order of their places and then of
   expect_run(cues, script, CommandResult { stdout }, options: "--by-ear")
 }
 
-test "marks inside a word may or may not divide it, but symbols and spaces still count"
+test "by ear, marks inside a word may or may not divide it, but symbols and spaces still count"
     with scenarios {
   script = """
     [1] They had 1,500 men from the U.S.A. in the camp. It lay 3.5 miles off. The fare was $4 (or so) a head.
@@ -356,7 +356,8 @@ test "spaced dots stand for no words" with scenarios {
   )
 }
 
-test "when nothing matches, the named paragraph is shown if it exists and has text" with scenarios {
+test "when nothing matches by ear, the named paragraph is shown if it exists and has text"
+    with scenarios {
   script = """
     [1] Her boat lay in the lee
     of Inishmore. Was it safe?
@@ -405,7 +406,7 @@ test "when nothing matches, the named paragraph is shown if it exists and has te
   expect_run(cues, script, CommandResult { exit_code: 1, stdout }, options: "--by-ear")
 }
 
-test "by ear too, a stale cue isn't moved into a time or a fraction" with scenarios {
+test "with --by-ear, a stale cue isn't moved into a time or a fraction" with scenarios {
   script = """
     [1] Nobody slept.
 

@@ -2,7 +2,7 @@
 import server/scenarios { CommandResult }
 import ./helpers { expect_run }
 
-test "each retake gets the sentence before it" with scenarios {
+test "with --lead-in, each retake gets the sentence before it" with scenarios {
   script = """
     [1] The ferry left at dusk. Nobody slept.
 
@@ -34,7 +34,7 @@ test "each retake gets the sentence before it" with scenarios {
   expect_run(cues, script, CommandResult { stdout }, options: "--lead-in")
 }
 
-test "at the start of a paragraph, it comes from the nearest earlier one that has text"
+test "a retake that starts its paragraph gets a lead-in from the nearest earlier one with a word"
     with scenarios {
   script = """
     [3] The ferry left at dusk. Nobody slept.
@@ -125,7 +125,8 @@ test "a lead-in is one whole sentence, printed as the retake's own are" with sce
   expect_run(cues, script, CommandResult { stdout }, options: "--lead-in")
 }
 
-test "by ear too, a moved cue gets the lead-in of its new place" with scenarios {
+test "a moved cue gets the lead-in of its new place, whether or not it's matched by ear"
+    with scenarios {
   script = """
     [1] “Yes, sir,” said Niamh. The bell rang twice.
 
@@ -197,7 +198,7 @@ test "rejections have no lead-ins" with scenarios {
   expect_run(cues, script, CommandResult { exit_code: 1, stdout }, options: "--lead-in")
 }
 
-test "without the option, nor do retakes" with scenarios {
+test "without --lead-in, retakes have no lead-ins" with scenarios {
   script = """
     [1] The ferry left at dusk. Nobody slept.
 
@@ -267,7 +268,8 @@ test "a sentence that's retaken isn't recorded again as a lead-in" with scenario
   expect_run(cues, script, CommandResult { stdout }, options: "--lead-in")
 }
 
-test "a paragraph with no letter or digit is passed over, unless it's retaken" with scenarios {
+test "a lead-in passes over a paragraph with no letter or digit, unless that's retaken"
+    with scenarios {
   script = """
     [1] * * *
 

@@ -509,7 +509,7 @@ test "the report agrees with the model" (
 }
 
 // Few cues are well formed by chance, so these all are.
-test "so does the report with --by-ear on many more quotations" (
+test "with --by-ear, the report on well-formed cues agrees with the model" (
   paragraphs: Paragraphs,
   quoted: List<(Number, Source)>,
 ) with scenarios {
@@ -517,13 +517,16 @@ test "so does the report with --by-ear on many more quotations" (
   expect_agreement(paragraphs, cues, :flush, :nothing, by_ear: true)
 }
 
-test "so does the report with --lead-in" (paragraphs: Paragraphs, quoted: List<(Number, Source)>)
-    with scenarios {
+test "with --lead-in, the report on well-formed cues agrees with the model" (
+  paragraphs: Paragraphs,
+  quoted: List<(Number, Source)>,
+) with scenarios {
   cues = quoted.map(((number, source)) => Cue { lead: :nothing, number, source, flaw: none })
   expect_agreement(paragraphs, cues, :flush, :nothing, by_ear: each(false, true), lead_in: true)
 }
 
 // This is seldom drawn.
-test "so does the refusal of a script that's only wrapped before a number" with scenarios {
+test "a script that's only wrapped before its own number is refused, as the model says"
+    with scenarios {
   expect_agreement([[[(:note, :flush)]]], [], :flush, :nothing)
 }

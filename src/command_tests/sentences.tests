@@ -42,7 +42,8 @@ test "a stop inside speech doesn't cut the sentence around it" with scenarios {
   expect_run(cues, script, CommandResult { stdout })
 }
 
-test "other speech is still divided into short retakes" with scenarios {
+test "speech that opens or ends its sentence, or is never closed, gives short retakes"
+    with scenarios {
   script = """
     [1] “I came. I saw. I left,” she said.
 
@@ -121,7 +122,7 @@ test "a stop inside an aside cuts neither a retake nor a lead-in" with scenarios
   expect_run(cues, script, CommandResult { stdout }, options: "--lead-in")
 }
 
-test "an aside may still open or end a sentence, and dashes and unclosed brackets make none"
+test "an aside may open or end a sentence, and dashes and unclosed brackets make none"
     with scenarios {
   script = """
     [1] (It was late. Nobody cared.) Tom ran.
