@@ -93,3 +93,104 @@ test "in a wrapped script, a number that's out of order or indented is text" wit
 
   expect_run(cues, script, CommandResult { stdout })
 }
+
+test "a script with a heading that has no number is refused" with scenarios {
+  expect_run(
+    "1 | rained | flat\n",
+    "[1] It rained.\n\nChapter Two\n\n[2] We ran.\n",
+    refusal("script, line 3: expected a paragraph number, such as [12], at the start of the line"),
+  )
+}
+
+fn as_windows_file(text: Str) -> Text { "\u{feff}{text}\n".replace("\n", "\r\n") }
+
+test "files from Windows are read, with their wrapped cues and escaped bars" with scenarios {
+  script = """
+    [1] The ferry left at dusk. The sign read In|Out.
+
+    [2] Nobody slept
+    that night.
+    """
+
+  cues = """
+    # Reel 1
+    2 | Nobody slept
+        that night | too
+        fast
+
+    1 | In\\|Out | don't say the \\|
+    """
+
+  stdout = """
+    Retake 1: Paragraph 1, sentence 2
+      Read: The sign read In|Out.
+      Line 6: In|Out
+        Fix: don't say the |
+
+    Retake 2: Paragraph 2, sentence 1
+      Read: Nobody slept that night.
+      Line 2: Nobody slept that night
+        Fix: too fast
+
+    2 cues: 2 accepted (0 moved) in 2 retakes, 0 rejected
+
+    """
+
+  expect_run(as_windows_file(cues), as_windows_file(script), CommandResult { stdout })
+}
+
+test "each malformed cue is rejected with its own reason" with scenarios {
+  script = """
+    [1] The ferry left at dusk.
+
+    [2] Nobody slept.
+    """
+
+  cues = """
+    1 | dusk | dust | again
+    #2 | slept | popped
+    one | dusk | dust
+    1 | “ ” | noise
+    1 | dusk |
+    2 | slept | popped
+    """
+
+  stdout = """
+    Retake 1: Paragraph 2, sentence 1
+      Read: Nobody slept.
+      Line 6: slept
+        Fix: popped
+
+    Rejected line 1: the cue has more than three fields (write \\| for a bar in the text)
+      Cue: 1 | dusk | dust | again
+
+    Rejected line 2: the first field isn't a paragraph number
+      Cue: #2 | slept | popped
+
+    Rejected line 3: the first field isn't a paragraph number
+      Cue: one | dusk | dust
+
+    Rejected line 4: the quotation is empty
+      Cue: 1 | “ ” | noise
+
+    Rejected line 5: the correction is empty
+      Cue: 1 | dusk |
+
+    6 cues: 1 accepted (0 moved) in 1 retake, 5 rejected
+
+    """
+
+  expect_run(cues, script, CommandResult { exit_code: 1, stdout })
+}
+
+test "a sheet with no cues gives only a summary, even with both options" with scenarios {
+  script = """
+    [1] The ferry left at dusk.
+
+    [2] Nobody slept.
+    """
+
+  cues = "# No pickups in this reel.\n\n"
+  stdout = "0 cues: 0 accepted (0 moved, 0 by ear) in 0 retakes, 0 rejected\n"
+  expect_run(cues, script, CommandResult { stdout }, options: "--by-ear --lead-in")
+}

@@ -131,3 +131,109 @@ test "a partial match counts in the cue's own paragraph, and as one of several" 
 
   expect_run(cues, script, CommandResult { exit_code: 1, stdout })
 }
+
+test "two matches in one sentence reject a stale cue, but not one that's in place" with scenarios {
+  script = """
+    [1] The tide turned. A gull cried, and a gull answered.
+
+    [2] The lamp went out.
+    """
+
+  cues = """
+    1 | a gull | flat
+    2 | a gull | flat
+    1 | a gull | flat
+    """
+
+  stdout = """
+    Retake 1: Paragraph 1, sentence 2
+      Read: A gull cried, and a gull answered.
+      Line 1: a gull
+        Fix: flat
+      Line 3: a gull
+        Fix: flat
+
+    Rejected line 2: the quotation isn't in paragraph 2, and 2 other passages match
+      Cue: 2 | a gull | flat
+      Paragraph 1, sentence 2 (2 matches): A gull cried, and a gull answered.
+
+    3 cues: 2 accepted (0 moved) in 1 retake, 1 rejected
+
+    """
+
+  expect_run(cues, script, CommandResult { exit_code: 1, stdout })
+}
+
+test "quotation marks, dashes, capitals and wrapping hide no match, but a space counts"
+    with scenarios {
+  script = """
+    [1] “Don’t wait—go,” said Ann. It was an extra-
+    ordinary night.
+
+    [2] The «anti»war speech was a part of it.
+    """
+
+  cues = """
+    1 | "don't wait -- go," SAID | rushed
+    2 | an extraordinary night | slurred
+    2 | anti-war speech | popped
+    2 | apart | clipped
+    """
+
+  stdout = """
+    Retake 1: Paragraph 1, sentence 1
+      Read: “Don’t wait—go,” said Ann.
+      Line 1: "don't wait -- go," SAID
+        Fix: rushed
+
+    Retake 2: Paragraph 1, sentence 2
+      Read: It was an extra-ordinary night.
+      Line 2 (moved from paragraph 2): an extraordinary night
+        Fix: slurred
+
+    Retake 3: Paragraph 2, sentence 1
+      Read: The «anti»war speech was a part of it.
+      Line 3: anti-war speech
+        Fix: popped
+
+    Rejected line 4: the quotation isn't in paragraph 2, and no other passage matches
+      Cue: 2 | apart | clipped
+
+    4 cues: 3 accepted (1 moved) in 3 retakes, 1 rejected
+
+    """
+
+  expect_run(cues, script, CommandResult { exit_code: 1, stdout })
+}
+
+test "a number that's wrapped after its slash or comma counts as two" with scenarios {
+  script = """
+    [1] Nobody slept.
+
+    [2] Add 1/
+    2 cup of milk. They had 1,
+    500 men.
+    """
+
+  cues = """
+    1 | 2 cup | click
+    1 | 500 men | flat
+    """
+
+  stdout = """
+    Retake 1: Paragraph 2, sentence 1
+      Read: Add 1/ 2 cup of milk.
+      Line 1 (moved from paragraph 1): 2 cup
+        Fix: click
+
+    Retake 2: Paragraph 2, sentence 2
+      Read: They had 1, 500 men.
+      Line 2 (moved from paragraph 1): 500 men
+        Fix: flat
+
+    2 cues: 2 accepted (2 moved) in 2 retakes, 0 rejected
+
+    """
+
+  expect_run(cues, script, CommandResult { stdout })
+}

@@ -283,3 +283,74 @@ test "a paragraph's opening marks belong to its first sentence" with scenarios {
 
   expect_run(cues, script, CommandResult { stdout }, options: "--lead-in")
 }
+
+test "retakes and lead-ins are whole around ʼ, initials and a list of speeches" with scenarios {
+  script = """
+    [1] He cried “Stop! Thief!” ʼcause he could. Tom ran.
+
+    [2] ʼ…ʼ
+
+    [3] Ben sat. J. A. Smith lived on Baker St. The house is gone.
+
+    [4] 1. “Who is there?” 2. Nobody came. 3. The door shut.
+    """
+
+  cues = """
+    1 | he could | flat
+    3 | Ben sat | click
+    3 | is gone | rushed
+    4 | door shut | popped
+    """
+
+  stdout = """
+    Retake 1: Paragraph 1, sentence 1
+      Read: He cried “Stop! Thief!” ʼcause he could.
+      Line 1: he could
+        Fix: flat
+
+    Retake 2: Paragraph 3, sentence 1
+      Lead-in (paragraph 1): Tom ran.
+      Read: Ben sat.
+      Line 2: Ben sat
+        Fix: click
+
+    Retake 3: Paragraph 3, sentence 3
+      Lead-in: J. A. Smith lived on Baker St.
+      Read: The house is gone.
+      Line 3: is gone
+        Fix: rushed
+
+    Retake 4: Paragraph 4, sentence 2
+      Lead-in: 1. “Who is there?” 2. Nobody came.
+      Read: 3. The door shut.
+      Line 4: door shut
+        Fix: popped
+
+    4 cues: 4 accepted (0 moved) in 4 retakes, 0 rejected
+
+    """
+
+  expect_run(cues, script, CommandResult { stdout }, options: "--lead-in")
+}
+
+test "a wrapped Chinese sentence is whole around its aside" with scenarios {
+  script = """
+    [1] 船长（天哪！他才
+    二十岁）走了。下
+    雨了。
+    """
+
+  cues = "1 | 下雨 | noise\n"
+  stdout = """
+    Retake 1: Paragraph 1, sentence 2
+      Lead-in: 船长（天哪！他才二十岁）走了。
+      Read: 下雨了。
+      Line 1: 下雨
+        Fix: noise
+
+    1 cue: 1 accepted (0 moved) in 1 retake, 0 rejected
+
+    """
+
+  expect_run(cues, script, CommandResult { stdout }, options: "--lead-in")
+}
