@@ -2,14 +2,18 @@
 import server/scenarios { CommandResult, run_command }
 import ../main
 
-// Runs `scene` on a machine that has the files "sheet" and "script".
-pub fn with_files(sheet: [u8], script: Str, scene: fn()) {
+pub fn run_on(sheet: [u8], script: Str, options: Str) -> CommandResult {
+  var result = CommandResult {}
   files = [("sheet", sheet), ("script", script.bytes)]
-  scenarios.run(main.main, autostart: false, files: files, scene)
+  scenarios.run(main.main, autostart: false, files: files, () => {
+    result = run_command("{options} sheet script")
+  })
+
+  result
 }
 
 pub fn expect_run(cues: Str, script: Str, expected: CommandResult, options: Str = "") {
-  with_files(cues, script, () => { expect run_command("{options} sheet script") == expected })
+  expect run_on(cues, script, options) == expected
 }
 
 // What the command does when it can't use a file.

@@ -1,7 +1,7 @@
-// Compares the command's report with a slow model that's written from the rules in NOTES.md. The
+// Compares the command's report with a slow model that's written from README.md and NOTES.md. The
 // model works on lists of words, and shares no code with the program.
-import server/scenarios { run_command }
-import ../main
+import server/scenarios
+import ./helpers { run_on }
 
 // There are few words, so that quotations often match several passages.
 table Word | text: Str {
@@ -109,10 +109,11 @@ table Flaw     | layout: Str                    | reason: Str {
   stray_byte   | "N |Q | aga~in"                | "the cue isn't valid UTF-8"
 }
 
-table Lead | text: Str {
-  nothing  | ""
-  blank    | " \n"
-  comment  | "# 1 | cat | again\n"
+// A line above a cue, which only changes the cue's line number.
+table Skipped | text: Str {
+  nothing     | ""
+  blank       | " \n"
+  comment     | "# 1 | cat | again\n"
 }
 
 // What every line of every cue starts with, which makes no difference to the report.
@@ -132,7 +133,13 @@ table Unseen | text: Str {
 
 fn Unseen.on_each_line(self, file: Str) -> Text { @text + file.replace("\n", "\n{@text}") }
 
-data Cue { lead: Lead, number: Number, source: Source, flaw: Flaw? }
+data Cue { above: Skipped, number: Number, source: Source, flaw: Flaw? }
+
+// A cue as the sheet has it. `line` is where its text starts.
+data WrittenCue { cue: Cue, line: Int, quotation: List<(Word, Style)>, text: Text }
+
+// `number` is the paragraph's, `first` and `last` count its sentences from 1, and `start` counts
+// the written parts before the match.
 data Match { number: Int, first: Int, last: Int, start: Int, is_partial: Bool }
 
 fn styled(words: [(Word, Style)]) -> Text {
@@ -187,7 +194,43 @@ fn paragraph_text(paragraphs: Paragraphs, number: Int) -> Text {
   if text.is_empty() and number % 2 == 1 { " * * *" } else { text }
 }
 
-fn all_matches(paragraphs: Paragraphs, quotation: [(Word, Style)]) -> List<Match> {
+fn script_text(paragraphs: Paragraphs) -> Text {
+  var text = ""
+  for number in 1..=paragraphs.size {
+    text.add("[{number}]{paragraph_text(paragraphs, number)}\n\n")
+  }
+
+  text
+}
+
+// A flawed cue stays on one line, since which lines belong to it is otherwise anyone's guess.
+fn cue_text(cue: Cue, quotation: Str) -> Text {
+  flaw = cue.flaw else return "{cue.number} |{quotation} | again"
+  flaw.layout.replace("N", "{cue.number}").replace("Q", unwrapped(quotation)).trim()
+}
+
+fn written_cues(paragraphs: Paragraphs, cues: [Cue]) -> List<WrittenCue> {
+  var written = List<WrittenCue>(), line = 1
+  for cue in cues {
+    quotation = quoted_words(paragraphs, cue.source)
+    text = cue_text(cue, styled(quotation))
+    line += cue.above.text.count("\n")
+    written.push(WrittenCue { cue, line, quotation, text })
+    line += text.count("\n") + 1
+  }
+
+  written
+}
+
+fn sheet_bytes(cues: [WrittenCue], margin: Margin, unseen: Unseen) -> List<u8> {
+  texts = cues.map(written => {
+    written.cue.above.text + margin.text + written.text.replace("\n", "\n{margin.text} ") + "\n"
+  })
+
+  unseen.on_each_line(texts.join("")).bytes.replace("~", [0xff])
+}
+
+fn exact_matches(paragraphs: Paragraphs, quotation: [(Word, Style)]) -> List<Match> {
   wanted = quotation.flat_map(((word, _)) => word.parts())
   var found = List<Match>()
   for index, paragraph in paragraphs {
@@ -307,16 +350,16 @@ fn first_step(
   number: Int,
   quotation: [(Word, Style)],
 ) -> (List<Match>, Bool) {
-  exact = all_matches(paragraphs, quotation)
+  exact = exact_matches(paragraphs, quotation)
   if sounds_of(quotation).is_empty() { return (exact, false) }
 
-  by_ear = matches_by_ear(paragraphs, sounds_of(quotation))
-  for step, matches in [exact, by_ear, matches_with_gaps(paragraphs, quotation)] {
+  heard = matches_by_ear(paragraphs, sounds_of(quotation))
+  for step, matches in [exact, heard, matches_with_gaps(paragraphs, quotation)] {
     named = matches.filter(m => m.number == number)
     if not named.is_empty() { return (named, step > 0) }
   }
 
-  if by_ear.size == 1 and exact.size == 1 { (exact, false) } else { (by_ear, true) }
+  if heard.size == 1 and exact.size == 1 { (exact, false) } else { (heard, true) }
 }
 
 fn passage(paragraphs: Paragraphs, number: Int, first: Int, last: Int) -> (Text, Text) {
@@ -341,17 +384,30 @@ fn lead_in_line(paragraphs: Paragraphs, quoted: [Match], number: Int, first: Int
   if first > 1 { "  Lead-in: {text}\n" } else { "  Lead-in (paragraph {source}): {text}\n" }
 }
 
+data Edit { written: WrittenCue, place: Match, is_by_ear: Bool }
+
+fn Edit.is_moved(self) -> Bool { @place.number != @written.cue.number }
+
+fn Edit.text(self) -> Text {
+  var notes = List<Text>()
+  if @is_moved() { notes.push("moved from paragraph {@written.cue.number}") }
+  if @is_by_ear { notes.push("by ear") }
+
+  note = if notes.is_empty() { "" } else { " ({notes.join(", ")})" }
+  "  Line {@written.line}{note}: {unwrapped(styled(@written.quotation))}\n    Fix: again\n"
+}
+
 // Two sentences are in one retake if a cue runs from one into the other.
-fn retakes(paragraphs: Paragraphs, accepted: [(Match, Text)], lead_in: Bool) -> List<Text> {
-  quoted = accepted.map(((m, _)) => m)
+fn retakes(paragraphs: Paragraphs, edits: [Edit], lead_in: Bool) -> List<Text> {
+  quoted = edits.map(each => each.place)
   var found = List<Text>()
   for index, paragraph in paragraphs {
-    here = accepted.filter(((m, _)) => m.number == index + 1).sorted_by(((m, _)) => m.start)
+    here = edits.filter(each => each.place.number == index + 1).sorted_by(each => each.place.start)
     var first = 1
     for last in 1..=paragraph.size {
-      if here.any(((m, _)) => m.first <= last < m.last) { continue }
+      if here.any(each => each.place.first <= last < each.place.last) { continue }
 
-      cues = here.filter(((m, _)) => first <= m.first <= last).map(((_, line)) => line)
+      cues = here.filter(each => first <= each.place.first <= last).map(each => each.text())
       if not cues.is_empty() {
         (place, text) = passage(paragraphs, index + 1, first, last)
         above = if lead_in { lead_in_line(paragraphs, quoted, index + 1, first) } else { "" }
@@ -376,22 +432,22 @@ fn candidate_lines(paragraphs: Paragraphs, candidates: [Match]) -> Text {
   lines
 }
 
-type Fate = accepted(Match, is_marked: Bool) | rejected(reason: Text, details: Text)
+type Fate = accepted(Match, is_by_ear: Bool) | rejected(reason: Text, details: Text)
 
-fn fate(paragraphs: Paragraphs, cue: Cue, by_ear: Bool) -> Fate {
+fn fate(paragraphs: Paragraphs, written: WrittenCue, allows_by_ear: Bool) -> Fate {
+  WrittenCue { cue, quotation, .. } = written
   if cue.flaw is some(flaw) { return :rejected(flaw.reason, "") }
-  quotation = quoted_words(paragraphs, cue.source)
   if quotation.is_empty() { return :rejected("the quotation is empty", "") }
 
-  (matches, is_marked) = if by_ear {
+  (matches, is_by_ear) = if allows_by_ear {
     first_step(paragraphs, cue.number, quotation)
   } else {
-    (all_matches(paragraphs, quotation), false)
+    (exact_matches(paragraphs, quotation), false)
   }
 
   named = matches.filter(m => m.number == cue.number)
-  if Set.of(named.map(m => (m.first, m.last))).size == 1 { return :accepted(named[0], is_marked) }
-  if matches.size == 1 and not matches[0].is_partial { return :accepted(matches[0], is_marked) }
+  if Set.of(named.map(m => (m.first, m.last))).size == 1 { return :accepted(named[0], is_by_ear) }
+  if matches.size == 1 and not matches[0].is_partial { return :accepted(matches[0], is_by_ear) }
   if not named.is_empty() {
     times = "{named.size} times in paragraph {cue.number}"
     return :rejected(
@@ -411,18 +467,12 @@ fn fate(paragraphs: Paragraphs, cue: Cue, by_ear: Bool) -> Fate {
   }
 
   var details = candidate_lines(paragraphs, matches)
-  if by_ear and matches.is_empty() and is_known {
+  if allows_by_ear and matches.is_empty() and is_known {
     text = unwrapped(paragraph_text(paragraphs, cue.number))
     if not text.is_empty() { details = "  Paragraph {cue.number} reads: {text}\n" }
   }
 
   :rejected("{stale} paragraph {cue.number}, and {others}", details)
-}
-
-// A flawed cue stays on one line, since which lines belong to it is otherwise anyone's guess.
-fn cue_text(cue: Cue, quotation: Str) -> Text {
-  flaw = cue.flaw else return "{cue.number} |{quotation} | again"
-  flaw.layout.replace("N", "{cue.number}").replace("Q", unwrapped(quotation)).trim()
 }
 
 // A script that's only wrapped before "[1]" has one paragraph to a line, and its numbers don't
@@ -435,68 +485,63 @@ fn counted(count: Int, noun: Str) -> Text {
   "{count} {noun}" + if count == 1 { "" } else { "s" }
 }
 
+fn rejection_text(written: WrittenCue, reason: Str, details: Str) -> Text {
+  echo = unwrapped(written.text).replace("~", "\u{fffd}")
+  "Rejected line {written.line}: {reason}\n  Cue: {echo}\n{details}\n"
+}
+
+fn summary(edits: [Edit], retake_count: Int, rejected: Int, allows_by_ear: Bool) -> Text {
+  var counts = "{edits.count(each => each.is_moved())} moved"
+  if allows_by_ear { counts.add(", {edits.count(each => each.is_by_ear)} by ear") }
+
+  "{counted(edits.size + rejected, "cue")}: {edits.size} accepted ({counts}) in "
+    + "{counted(retake_count, "retake")}, {rejected} rejected\n"
+}
+
+table Options | text: Str            | allows_by_ear: Bool | has_lead_ins: Bool {
+  plain       | ""                   | false               | false
+  by_ear      | "--by-ear"           | true                | false
+  lead_in     | "--lead-in"          | false               | true
+  both        | "--by-ear --lead-in" | true                | true
+}
+
+data Report { text: Text, exit_code: u8 }
+
+fn modeled_report(paragraphs: Paragraphs, cues: [WrittenCue], options: Options) -> Report {
+  var edits = List<Edit>(), rejections = List<Text>()
+  for written in cues {
+    match fate(paragraphs, written, options.allows_by_ear) {
+      :accepted(place, is_by_ear) => edits.push(Edit { written, place, is_by_ear })
+      :rejected(reason, details) => rejections.push(rejection_text(written, reason, details))
+    }
+  }
+
+  listed = retakes(paragraphs, edits, options.has_lead_ins)
+  last_line = summary(edits, listed.size, rejections.size, options.allows_by_ear)
+  Report {
+    text: (listed + rejections).join("") + last_line,
+    exit_code: if rejections.is_empty() { 0 } else { 1 },
+  }
+}
+
 fn expect_agreement(
   paragraphs: Paragraphs,
   cues: [Cue],
-  margin: Margin,
-  unseen: Unseen,
-  by_ear: Bool = false,
-  lead_in: Bool = false,
+  options: Options,
+  margin: Margin = :flush,
+  unseen: Unseen = :nothing,
 ) {
-  var script = "", sheet = "", accepted = List<(Match, Text)>(), rejected = List<Text>()
-  var moved = 0, marked = 0
-  for number in 1..=paragraphs.size {
-    script.add("[{number}]{paragraph_text(paragraphs, number)}\n\n")
+  (script, written) = (script_text(paragraphs), written_cues(paragraphs, cues))
+  result = run_on(sheet_bytes(written, margin, unseen), unseen.on_each_line(script), options.text)
+  if is_refused(script) {
+    expect result.exit_code == 2 and result.stdout == ""
+    expect result.stderr.contains("paragraph 1 can't follow paragraph ")
+    return
   }
 
-  for cue in cues {
-    sheet.add(cue.lead.text)
-    line = sheet.count("\n") + 1
-    quotation = styled(quoted_words(paragraphs, cue.source))
-    text = cue_text(cue, quotation)
-    sheet.add(margin.text + text.replace("\n", "\n{margin.text} ") + "\n")
-    match fate(paragraphs, cue, by_ear) {
-      :accepted(place, is_marked) => {
-        var notes = List<Text>()
-        if place.number != cue.number {
-          moved += 1
-          notes.push("moved from paragraph {cue.number}")
-        }
-
-        if is_marked {
-          marked += 1
-          notes.push("by ear")
-        }
-
-        note = if notes.is_empty() { "" } else { " ({notes.join(", ")})" }
-        accepted.push((place, "  Line {line}{note}: {unwrapped(quotation)}\n    Fix: again\n"))
-      }
-      :rejected(reason, details) => {
-        echo = unwrapped(text).replace("~", "\u{fffd}")
-        rejected.push("Rejected line {line}: {reason}\n  Cue: {echo}\n{details}\n")
-      }
-    }
-  }
-
-  listed = retakes(paragraphs, accepted, lead_in)
-  counts = "{moved} moved" + if by_ear { ", {marked} by ear" } else { "" }
-  summary = "{counted(cues.size, "cue")}: {accepted.size} accepted ({counts}) in "
-    + "{counted(listed.size, "retake")}, {rejected.size} rejected\n"
-  sheet_bytes = unseen.on_each_line(sheet).bytes.replace("~", [0xff])
-  script_text = unseen.on_each_line(script)
-  files = [("sheet", sheet_bytes[..]), ("script", script_text.bytes)]
-  scenarios.run(main.main, autostart: false, files: files, () => {
-    options = (if by_ear { "--by-ear " } else { "" }) + (if lead_in { "--lead-in " } else { "" })
-    result = run_command("{options}sheet script")
-    if is_refused(script) {
-      expect result.exit_code == 2 and result.stdout == ""
-      expect result.stderr.contains("paragraph 1 can't follow paragraph ")
-      return
-    }
-
-    expect result.stdout == (listed + rejected).join("") + summary
-    expect result.exit_code == if rejected.is_empty() { 0 } else { 1 }
-  })
+  expected = modeled_report(paragraphs, written, options)
+  expect result.stdout == expected.text
+  expect result.exit_code == expected.exit_code
 }
 
 test "the report agrees with the model" (
@@ -505,28 +550,30 @@ test "the report agrees with the model" (
   margin: Margin,
   unseen: Unseen,
 ) with scenarios {
-  expect_agreement(paragraphs, cues, margin, unseen, by_ear: each(false, true))
+  expect_agreement(paragraphs, cues, each(:plain, :by_ear), margin, unseen)
 }
 
-// Few cues are well formed by chance, so these all are.
+// Few cues are well formed by chance, so some tests draw only those.
+fn well_formed(quoted: [(Number, Source)]) -> List<Cue> {
+  quoted.map(((number, source)) => Cue { above: :nothing, number, source, flaw: none })
+}
+
 test "with --by-ear, the report on well-formed cues agrees with the model" (
   paragraphs: Paragraphs,
   quoted: List<(Number, Source)>,
 ) with scenarios {
-  cues = quoted.map(((number, source)) => Cue { lead: :nothing, number, source, flaw: none })
-  expect_agreement(paragraphs, cues, :flush, :nothing, by_ear: true)
+  expect_agreement(paragraphs, well_formed(quoted), :by_ear)
 }
 
 test "with --lead-in, the report on well-formed cues agrees with the model" (
   paragraphs: Paragraphs,
   quoted: List<(Number, Source)>,
 ) with scenarios {
-  cues = quoted.map(((number, source)) => Cue { lead: :nothing, number, source, flaw: none })
-  expect_agreement(paragraphs, cues, :flush, :nothing, by_ear: each(false, true), lead_in: true)
+  expect_agreement(paragraphs, well_formed(quoted), each(:lead_in, :both))
 }
 
 // This is seldom drawn.
 test "a script that's only wrapped before its own number is refused, as the model says"
     with scenarios {
-  expect_agreement([[[(:note, :flush)]]], [], :flush, :nothing)
+  expect_agreement([[[(:note, :flush)]]], [], :plain)
 }
