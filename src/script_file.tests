@@ -74,48 +74,18 @@ table Opening | text: Str {
   nothing     | ""
 }
 
-// What README.md says is read from these lines: each paragraph's number and text, or the fault.
-fn modeled(rows: [(Line, Int, Text)]) -> List<(Int, Text)> {
-  var runs = List<List<(Int, Line, Int, Text)>>(), is_after_blank = true
-  for index, (line, number, text) in rows {
-    if line is :blank {
-      is_after_blank = true
-    } else if line is not :comment or not is_after_blank {
-      if is_after_blank { runs.push([]) }
-      runs[runs.size - 1].push((index + 1, line, number, text))
-      is_after_blank = false
-    }
-  }
+// A drawn line as it's written. `number` is the one that it starts with, if it isn't indented.
+data Row { line: Int, kind: Line, number: Int?, text: Text }
 
-  all = runs.flat_map(run => run)
-  if all.all(row => row.1 is :numbered(_, _)) { runs = all.map(row => [row].list()) }
-
-  for index, run in runs {
-    (line, kind, number, _) = run[0]
-    if kind is not :numbered(_, _) { fail Error { line, problem: :unnumbered } }
-    if index > 0 and number <= runs[index - 1][0].2 {
-      fail Error { line, problem: :out_of_order(number, runs[index - 1][0].2) }
-    }
-  }
-
-  for index, run in runs {
-    for (line, kind, number, _) in run[1..] {
-      could_begin = runs[..index + 1].all(above => above[0].2 < number)
-        and runs[index + 1..].all(below => number < below[0].2)
-      if kind is :numbered(_, _) and could_begin {
-        fail Error { line, problem: :doubtful_number(number) }
-      }
-    }
-  }
-
-  runs.map(run => (run[0].2, Text(run.map(row => row.3).join("\n").trim_prefix("[{run[0].2}]"))))
-}
-
-test "any mix of lines is divided into paragraphs, or refused, as the model says" (drawn: Lines) {
-  var rows: List<(Line, Int, Text)> = [(:numbered(0, :capital), 10, "[10] It rained.")], number = 10
-  for line in drawn {
-    if line is :numbered(step, _) { number += step }
-    text = match line {
+// The first row is always paragraph 10's.
+fn written_rows(drawn: Lines) -> List<Row> {
+  var number = 10
+  var rows: List<Row> = [
+    Row { line: 1, kind: :numbered(0, :capital), number, text: "[10] It rained." },
+  ]
+  for kind in drawn {
+    if kind is :numbered(step, _) { number += step }
+    text = match kind {
       :numbered(_, opening) => "[{number}]{opening.text}"
       :indented_number => " [{number + 1}] Below."
       :plain => "All night."
@@ -123,16 +93,70 @@ test "any mix of lines is divided into paragraphs, or refused, as the model says
       :blank => " "
     }
 
-    rows.push((line, number, text))
+    own_number: Int? = if kind is :numbered(_, _) { number } else { none }
+    rows.push(Row { line: rows.size + 1, kind, number: own_number, text })
   }
 
-  file = rows.map(row => row.2).join("\n")
-  expected = modeled(rows) catch fault {
+  rows
+}
+
+// Groups the rows of each paragraph, and leaves out blank lines and comments.
+fn grouped(rows: [Row]) -> List<List<Row>> {
+  var groups = List<List<Row>>(), is_after_blank = true
+  for row in rows {
+    if row.kind is :blank {
+      is_after_blank = true
+    } else if row.kind is not :comment or not is_after_blank {
+      if is_after_blank { groups.push([]) }
+      groups[groups.size - 1].push(row)
+      is_after_blank = false
+    }
+  }
+
+  kept = groups.flat_map(group => group)
+  if kept.all(row => row.number is not none) { kept.map(row => [row].list()) } else { groups }
+}
+
+data ParagraphText { number: Int, text: Text }
+
+// The paragraphs that README.md says are read from these rows, or the fault.
+fn modeled_paragraphs(rows: [Row]) -> List<ParagraphText> {
+  groups = grouped(rows)
+  var paragraphs = List<ParagraphText>()
+  for group in groups {
+    first = group[0]
+    number = first.number else fail Error { line: first.line, problem: :unnumbered }
+    if paragraphs.last() is some(previous) and number <= previous.number {
+      fail Error { line: first.line, problem: :out_of_order(number, previous.number) }
+    }
+
+    text = group.map(row => row.text).join("\n")
+    paragraphs.push(ParagraphText { number, text: text.trim_prefix("[{number}]") })
+  }
+
+  for index, group in groups {
+    for row in group[1..] {
+      number = row.number else continue
+      could_begin = paragraphs[..index + 1].all(above => above.number < number)
+        and paragraphs[index + 1..].all(below => number < below.number)
+      if could_begin {
+        fail Error { line: row.line, problem: :doubtful_number(number) }
+      }
+    }
+  }
+
+  paragraphs
+}
+
+test "any mix of lines is divided into paragraphs, or refused, as the model says" (drawn: Lines) {
+  rows = written_rows(drawn)
+  file = rows.map(row => row.text).join("\n")
+  expected = modeled_paragraphs(rows) catch fault {
     expect parse(file) fails found and found == fault
     return
   }
 
   expect expected == parse(file).paragraphs.map(paragraph => {
-    (paragraph.number, paragraph.sentences.map(sentence => sentence.text).join(""))
+    ParagraphText { number: paragraph.number, text: paragraph.text() }
   })
 }
