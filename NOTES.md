@@ -22,8 +22,6 @@ These are the ones that neither SPEC.md nor README.md gives.
 - A cue that isn't UTF-8, or has an empty quotation or correction, is rejected alone. A fault in the script stops the run with no list, because text that was skipped could hold a second match.
 
 ### Matching
-- A quotation that's repeated in different sentences of its own paragraph is rejected, with its candidates. If every appearance needs the same retake, it's accepted.
-- A cue that names a paragraph which the script doesn't have is stale, like any other.
 - Two matches in one sentence are two passages, so a stale cue that has them is rejected.
 - A line break counts as a space, so "le" and "ft" on two lines don't match "left". The exceptions are after a hyphen, a soft hyphen or a zero-width space, and in writing such as Chinese that wraps anywhere. There each character counts as a word, and so does each wide digit or letter.
 - A hyphen inside a word, with any quotation marks beside it, may or may not divide the word. So may a double quotation mark. "well-known" matches both "well known" and "wellknown", and un“real” both "un real" and "unreal". Rule 4 doesn't cover a single mark between two letters, whatever its shape, since that's spelling.

@@ -1,11 +1,52 @@
 # pickups
 
-Reads an audiobook proofer's pickup sheet against a numbered script, and prints the sentences to record again, in reading order. A stale cue, whose quotation is no longer in the paragraph it names, is moved if exactly one passage matches, and not as part of a longer word or number. Any cue that can't be placed is rejected with its line number, a reason and any candidates.
+`pickups` is a command for audiobook editors. It reads a proofer's pickup sheet, which lists the mistakes in a recording, against a script with numbered paragraphs. It prints the sentences that the narrator must record again, in reading order. If the script has been revised, it moves a cue to its one new place, or rejects it and says why.
+
+## Running it
+
+Build the program, and give it a sheet and a script:
 
     stet build
     tmp/main examples/sheet.txt examples/script.txt
 
-That prints [examples/edit-list.txt](examples/edit-list.txt), which includes:
+This is the sheet:
+
+    # paragraph | quotation | correction
+    2 | a buoy answered | say "boy", not "boo-ee"
+    1 | steps of the quay | say "key"
+    2 | "Don't look back," said Niamh | say "Neev"
+    1 | counting the well-worn
+        steps | you read "well-known"
+    4 | the bell rang twice | page noise
+    4 Nobody slept, too fast
+
+This is the script:
+
+    # The Night Ferry, second draft
+
+    [1] The ferry left at dusk. Mrs. Quayle stood at the rail, counting the well-
+    worn steps of the quay as they slid away.
+
+    [2] “Don’t look back,” said Niamh. The bell rang twice.
+
+    [3] By midnight the fog had closed in. The bell rang twice, and somewhere
+    to starboard a buoy answered.
+
+    [4] Nobody slept.
+
+The command prints:
+
+    Retake 1: Paragraph 1, sentence 2
+      Read: Mrs. Quayle stood at the rail, counting the well-worn steps of the quay as they slid away.
+      Line 5: counting the well-worn steps
+        Fix: you read "well-known"
+      Line 3: steps of the quay
+        Fix: say "key"
+
+    Retake 2: Paragraph 2, sentence 1
+      Read: “Don’t look back,” said Niamh.
+      Line 4: "Don't look back," said Niamh
+        Fix: say "Neev"
 
     Retake 3: Paragraph 3, sentence 2
       Read: The bell rang twice, and somewhere to starboard a buoy answered.
@@ -17,125 +58,130 @@ That prints [examples/edit-list.txt](examples/edit-list.txt), which includes:
       Paragraph 2, sentence 2: The bell rang twice.
       Paragraph 3, sentence 2: The bell rang twice, and somewhere to starboard a buoy answered.
 
+    Rejected line 8: expected PARAGRAPH | QUOTATION | CORRECTION (indent a line to continue a cue)
+      Cue: 4 Nobody slept, too fast
+
+    6 cues: 4 accepted (1 moved) in 3 retakes, 2 rejected
+
 It exits with 0 if every cue was accepted, 1 if any was rejected, 2 if the command line, a file or the script's format is wrong, and 3 if the output couldn't be written.
 
-## The script
+There are two options, which may be combined. [`--by-ear`](#cues-quoted-by-ear) is for quotations that were typed as heard, and [`--lead-in`](#lead-ins) adds the sentence before each retake.
 
-    # A comment goes at the top, or after a blank line.
+## The two files
 
-    [1] The ferry left at dusk. A paragraph
-    may wrap anywhere between words.
+Both files are UTF-8, and a comment is a line that starts with `#` and a space.
 
-    [2] Nobody slept.
+**In the sheet,** each cue has a paragraph number, a quotation and a correction, with bars between them. Write `\|` for a bar in the text. Blank lines are skipped. To continue a cue, indent the next line further than its first. Such a line with no bars is always taken as more of that cue, even if you meant it as a new one.
 
-A paragraph begins with its number in brackets at the start of a line. Numbers must rise, and may skip. Both files are UTF-8.
+**In the script,** a paragraph begins with its number in brackets at the start of a line. Numbers must rise, and may skip. A comment goes at the top, or after a blank line.
 
-- If every line that isn't blank or a comment starts with a number in brackets, each such line is a paragraph, with or without blank lines between.
-- In any other script, a paragraph runs to a blank line. If a line inside it starts with a number in brackets that's between this paragraph's and the next one's, or any higher number in the last paragraph, the script is refused: add a blank line, or indent the number. Any other such number, or an indented one, is text.
+- If every line that isn't blank or a comment starts with such a number, each is a paragraph. That holds even if wrapping put a `[7]` there, so indent a number that's part of the text.
+- Otherwise a paragraph runs to a blank line, and may wrap anywhere between words. If a line inside it starts with a number in brackets that a paragraph could have there, the script is refused: add a blank line, or indent the number. Any other such number is text.
 
-That puts a limit on wrapping. A script whose only wrapping comes just before numbers such as `[7]` is read as one paragraph to a line. Indent the number to keep it as text.
+## How a cue is placed
 
-## The sheet
+A quotation matches whole words within one paragraph, and a hyphen, an apostrophe or other punctuation divides words. Line wrapping, quotation marks, dashes and capitals make no difference, but accents and other punctuation do. A single mark between two letters is spelling, so "we'll" isn't "well", and un‘real’ isn't "unreal".
 
-    # paragraph | quotation | correction
-    1 | left at dusk | you read "dust"
-    2 | Nobody
-        slept | too fast
+- A cue that matches in the paragraph it names stays there. It's rejected if its matches there need different retakes.
+- Any other cue is *stale*, including one that names a paragraph which the script doesn't have. It's moved if exactly one passage in the script matches, and that match isn't partial. Otherwise it's rejected, with any matches as its candidates.
+- Cues in the same sentence share one retake, and a quotation that runs across sentences joins them into one.
 
-Each cue has those three fields. To continue a cue, indent the next line further than the cue's first, and write `\|` for a bar in the text. Blank lines are skipped, and so are comments, which start with `#` and a space.
+A match is *partial* if it starts or ends at an apostrophe between two letters, as "She won" does in "She won't", or at a comma, full stop, colon or slash between two digits, as "500 men" does in "1,500 men". It still counts as a match, so "Niamh" is accepted where its own paragraph has "Niamh's".
 
-A quotation matches whole words within one paragraph, though a hyphen, an apostrophe or other punctuation divides words. Line wrapping, quotation marks, dashes and capitals make no difference, but accents and other punctuation do. Cues in the same sentence share one retake, and a quotation that runs across sentences joins them into one.
+That rule has limits, which let a stale cue move to half of a word or a number:
 
-A match is partial if it starts or ends at an apostrophe between two letters, as "She won" does in "She won't", or at a comma, full stop, colon or slash between two digits, as "500 men" does in "1,500 men", "30 sharp" in "10:30 sharp" and "2 cup" in "1/2 cup". A stale cue whose only match is partial is rejected, with that passage as its candidate. Otherwise a partial match counts like any other, so "Niamh" is accepted where its own paragraph has "Niamh's".
-
-A match that stops at a hyphen, wrapped or not, isn't partial, since a hyphen that wrapping put in can't be told from the one in "well-known". So a stale "happy" can be moved to "un-" and "happy" on two lines.
+- A match that stops at a hyphen, wrapped or not, isn't partial, since a hyphen that wrapping put in can't be told from the one in "well-known". So "happy" can move to "un-" and "happy" on two lines.
+- A number that's wrapped after its slash or comma counts as two. So "2 cup" can move to "1/" and "2 cup" on two lines.
 
 ## Cues quoted by ear
 
-    tmp/main --by-ear examples/sheet.txt examples/script.txt
+Use `--by-ear` when the proofer typed what they heard. Leave it out if quotations were pasted from the script, and punctuation should tell passages apart.
 
-Use `--by-ear` when the proofer typed what they heard, and didn't copy from the script. Without it, `Dr Okonkwo` and `I dont think` are rejected, and `yes sir` can be moved away from a paragraph that has "Yes, sir". Leave it out if quotations were pasted, and punctuation should tell passages apart.
+    echo '1 | Mrs Quayle stood ... slid away | too fast' | tmp/main --by-ear /dev/stdin examples/script.txt
 
-A match by ear is like the exact match above, except that in both texts:
+That prints:
 
-- Apostrophes and `. , ; : ! ? … ( ) _ *` count no more than double quotation marks. Inside a word they may or may not divide it, so `dont` matches "don't", `USA` "U.S.A." and `1500` "1,500".
+    Retake 1: Paragraph 1, sentence 2
+      Read: Mrs. Quayle stood at the rail, counting the well-worn steps of the quay as they slid away.
+      Line 1 (by ear): Mrs Quayle stood ... slid away
+        Fix: too fast
+
+    1 cue: 1 accepted (0 moved, 1 by ear) in 1 retake, 0 rejected
+
+A match by ear is like an exact match, except that in both texts:
+
+- Apostrophes and `. , ; : ! ? … ( ) _ *` don't count. Inside a word they may or may not divide it, so `dont` matches "don't", and `1500` matches "1,500".
 - A full stop between two digits counts as a space, so `35` isn't "3.5".
-- Accents on the letters a to z don't count.
+- Accents on the letters a to z don't count. The stroke in ø, ł or đ is spelling, so `Soren` doesn't match "Søren".
 
-Other symbols and spelling still count. The match runs from its first word to its last, and is partial by the same rule. A quotation with nothing but those marks is only matched exactly.
+The match runs from its first word to its last, and is partial by the same rule. A quotation with nothing but those marks is placed as it is without the option. Any other is placed by the first of these steps that finds anything:
 
-The stroke in ø, ł or đ is spelling, and not an accent, so `Soren` doesn't match "Søren".
+1. The named paragraph is searched for exact matches.
+2. It's searched for matches by ear.
+3. If `...` or `…` divides the quotation into two or more pieces with words, each sentence of that paragraph that holds them all, by ear, in order and without overlap, is one match. A spaced `. . .` stands for no words.
+4. The cue is stale, and dots stand for no words. Every match by ear in the script is a candidate, exact or not. The cue is moved if there's just one, and that isn't partial.
 
-A cue is placed by the first of these steps that finds anything:
-
-1. Exact matches in the named paragraph.
-2. Matches by ear in the named paragraph.
-3. Words left out. If `...` or `…` divides the quotation into two or more pieces with words, each sentence of the named paragraph that holds them all, by ear, in order and without overlap, is one match.
-4. The cue is stale. Every match by ear in the script is a candidate, exact or not, and dots stand for no words. The cue is moved if there's just one, and that isn't partial.
-
-A spaced `. . .` stands for no words, so write `...` or `…` where you leave some out.
-
-In the first three steps, a cue whose matches need different retakes is rejected. One that's accepted without an exact match is marked, so that you can check it, and the summary counts those. When nothing matches, the named paragraph is shown, if it has text.
-
-      Line 2 (by ear): Dr Okonkwo
-      Line 5 (moved from paragraph 1, by ear): the cafe was shut
-
-    Rejected line 3: the quotation isn't in paragraph 2, and no other passage matches
-      Cue: 2 | he went bellow | popped
-      Paragraph 2 reads: The glass had fallen. He went below.
+In the first three steps, a cue whose matches need different retakes is rejected. One that's accepted without an exact match is marked and counted, so that you can check it. When nothing matches, the rejection shows the named paragraph, if it has text.
 
 ## Lead-ins
 
-    tmp/main --lead-in examples/sheet.txt examples/script.txt
+A sentence that's recorded cold rarely matches the tone and pace around it. With `--lead-in`, a retake also gives the sentence just before it, for the narrator to record as a run-up.
 
-A sentence that's recorded cold rarely matches the tone and pace around it. With `--lead-in`, a retake also gives the sentence just before its first, for the narrator to record as a run-up. That also gives the editor a choice of where to cut. It works with or without `--by-ear`.
+    echo '3 | a buoy | say "boy"' | tmp/main --lead-in /dev/stdin examples/script.txt
 
-    Retake 3: Paragraph 3, sentence 2
+That prints:
+
+    Retake 1: Paragraph 3, sentence 2
       Lead-in: By midnight the fog had closed in.
       Read: The bell rang twice, and somewhere to starboard a buoy answered.
+      Line 1: a buoy
+        Fix: say "boy"
 
-- Where a retake starts its paragraph, the lead-in is the last sentence of the nearest earlier paragraph that has a letter or a digit, so a scene break such as `* * *` is passed over. The line names that paragraph: `Lead-in (paragraph 1): …`
-- A retake that has no letter or digit before it in the script has no lead-in.
-- Nor has one that comes straight after another retake, since no sentence is recorded twice. The narrator runs on from the retake above, even if that has only marks.
+    1 cue: 1 accepted (0 moved) in 1 retake, 0 rejected
+
+- If a retake starts its paragraph, the lead-in is the last sentence of the nearest earlier paragraph that has a letter or a digit, so a scene break such as `* * *` is passed over. The line names that paragraph, as in `Lead-in (paragraph 1):`. If there's no such paragraph, there's no lead-in.
+- A retake that comes straight after another has no lead-in, since no sentence is recorded twice. The narrator runs on from the retake above, even if that has only marks.
+
+## Where sentences end
+
+The rules are tuned for English. When in doubt the program keeps sentences together, as it does where a footnote mark follows the stop. Marks before a paragraph's first letter or digit, such as an opening `“…`, belong to its first sentence.
+
+- **The abbreviations** that it knows are at the top of src/endings.stet. A `_` or `*` before a full stop makes no difference, so `Roe _v_. Wade` stays together.
+- **A speech** runs from “ to the next ”, or between straight double marks, paired in order within the paragraph. It's kept whole if its sentence has a word before it, and the paragraph's next word begins with a lowercase letter, as in `She shouted “Stop! Thief!” and ran.` All other speech is divided at its stops, so that long speeches give short retakes.
+- **An aside** runs between round or square brackets, which may nest. It's kept whole if its sentence has a word before it, as in `The captain (God help him! He was twenty) went below.` A stop that ends the outermost aside may still end the sentence, after the bracket.
+- **A list number** is one or two digits and a full stop, between spaces or line breaks. It has to open its paragraph, or be `1.` after a colon, or be one higher than the paragraph's last list number. Its own stop never ends a sentence, and a stop just before it ends one if it would before a name. So `1. Heat the oven. 2. Mix the flour.` is two sentences.
+
+These limits can cut a retake or a lead-in short, with no warning:
+
+- An unknown abbreviation before a capital ends a sentence, and so does a stop in a name such as "Yahoo! Japan".
+- A `_` or `*` after a stop can hide an initial or an abbreviation, as in `_J._ Smith` and `_i_._e_. Tom`.
+- Speech in single marks is divided, as in `She shouted ‘Stop! Thief!’ and ran.` So is the text after a quotation mark or a bracket that's never closed in its paragraph.
+- Dashes make no aside, so `The captain—God help him! I never liked him—went below.` is cut at its "!".
+- Other lists aren't known, so `Do this. 1. Heat it.` and `**Rules:** 1. Never lie.` are cut after the number.
+- A number that happens to be the next is taken for a list's, so `1. He lived at No. 2.` is cut after "No."
 
 ## What's proved, and what's tested
 
-These are proved for every run that prints its report. They rest on some steps that are only tested, which are listed below.
+`stet prove` proves these for every run that prints its report:
 
-- **No cue is lost.** Each line of the sheet that isn't blank or a comment belongs to one cue, and each cue ends up in one retake or one rejection. The printed report names it by its line number.
+- **No cue is lost.** Each line of the sheet that isn't blank or a comment belongs to one cue, which ends up in one retake or one rejection, under its line number.
 - **A cue is rejected only for a reason that's true of it,** and a well-formed one that the rules can place is accepted.
-- **A cue whose quotation is in the paragraph it names is never moved,** even if that match is partial.
-- **Without `--by-ear`, a stale cue is moved if just one passage in the script matches, and that match isn't partial.** Otherwise it's rejected, with all the matches as its candidates.
-- **With `--by-ear`, each cue is placed by the first of the four steps that finds anything.**
-  - One that fits the paragraph it names, by any of the first three steps, is never moved.
-  - A stale one is moved only if just one passage matches by ear. A quotation that's nothing but marks is placed as it is without the option.
-  - One that's accepted in its own paragraph without the option goes to the same place with it.
-  - An accepted cue is marked "by ear" if it has no exact match in the paragraph where it's placed, and not otherwise.
-- **The search finds every match.** None starts or ends between two letters, except in writing such as Chinese or Korean, where a line may wrap anywhere. One that stops at the mark inside a word like "won't", or a number like "1,500", "3.5", "10:30" or "1/2", is partial.
-- **Line wrapping and quotation marks never hide an exact match** within a paragraph. If the words and punctuation are the same, it doesn't matter what spaces, line breaks, quotation marks, hyphens and dashes come between them. A word may also have double quotation marks inside it, or wrap after a hyphen. A single mark between two letters is spelling, so "we'll" isn't "well", and un‘real’ isn't "unreal".
-- **No text in the script is skipped,** apart from comments and unseen characters that start a line. Each paragraph is one line, or else each runs to a blank line.
-- **No line that could begin a paragraph is joined to the one above.** That means a line that starts, with no indent, with a number in brackets that a paragraph could have there.
-- **A retake has the sentences that its cues quote from,** and no others. Retakes are sorted into reading order, and no sentence is in two.
-- **A lead-in is the one sentence just before its retake,** passing over paragraphs with no letter or digit. It's never a sentence of another retake. With `--lead-in`, it's only left out if there's no such sentence, or straight after another retake.
-- **A lead-in always has a letter or a digit.**
-- **`--lead-in` never changes where a cue goes, or whether it's accepted.**
+- **A cue that matches in the paragraph it names is never moved.** A stale one is moved only if just one passage matches, and that match isn't partial. Otherwise its candidates are all the matches.
+- **With `--by-ear`, cues are placed by the steps above,** and are marked exactly when they have no exact match in the paragraph where they're placed. A cue that's accepted in its own paragraph without the option goes to the same place with it.
+- **The search finds every match.** None starts or ends between two letters, except in writing such as Chinese or Korean, which may wrap anywhere. One that stops at the mark inside a word like "won't", or a number like "1,500", "3.5", "10:30" or "1/2", is partial.
+- **Line wrapping and quotation marks never hide an exact match** within a paragraph, even where a word wraps after a hyphen or has double marks inside it.
+- **No text in the script is skipped,** apart from comments and unseen characters that start a line. No line that could begin a paragraph is joined to the one above.
+- **A retake has just the sentences that its cues quote from.** Retakes are in reading order, and no sentence is in two.
+- **A lead-in is the sentence just before its retake,** passing over paragraphs with no letter or digit, and always has one itself. It's never part of a retake, and is only left out as described above. The option never changes where a cue goes, or whether it's accepted.
 - **The report shows** each retake's paragraph number, sentences and any lead-in, each correction, which cues were moved or placed by ear, and each rejection's reason and candidates.
 
-These steps are only tested:
+Those proofs rest on these jobs, which are only tested:
 
-- **Finding where sentences end.** In the rules above, a sentence is whatever the program takes for one. That can be part of a real sentence, or several, as the end of this page explains. It's also only tested that dividing a paragraph into sentences doesn't change its matches.
-- **Reading the files.** That covers Windows and old Mac line endings, paragraph numbers, the fields of a cue that has a backslash, and joining a wrapped cue's lines. It also covers telling whether a script has one paragraph to a line, and that a good script isn't refused. A line with no bars that's indented past the cue above is always taken as more of that cue, even if it was meant as a new one.
-- **Comparing characters.** That covers ignoring capitals and how an accent was typed, and telling which characters are letters, digits, or less common spaces and quotation marks. It also covers keeping words apart at a space or an apostrophe, so that "a part" doesn't match "apart".
-- **Which other matches are partial.** Those with digits other than 0 to 9, wide marks, a typeset fraction's slash, or an accent or an unseen character beside the mark should be, and a whole match shouldn't.
-- **What counts as the same by ear.** That covers which marks and accents are ignored, dividing a quotation at its dots, whether a match by ear is partial, and that every exact match is also one by ear.
-- **Laying out the report.** That covers its wording, its summary, the numbers of retakes and sentences, and putting wrapped text on one line without losing any. It also covers printing everything in order, and nothing extra, such as a retake twice or a lead-in without `--lead-in`.
+- **Finding where sentences end** covers all the rules for that, and that dividing a paragraph doesn't change its matches. In the proofs, a sentence is whatever the program takes for one.
+- **Reading the files** covers line endings with CR, paragraph numbers, backslashes in a cue, joining a wrapped cue, telling whether a script has one paragraph to a line, and not refusing a good script.
+- **Comparing characters** covers ignoring capitals and how an accent was typed, telling letters, digits and the rarer spaces and quotation marks apart, and dividing words at a space or an apostrophe.
+- **Telling which other matches are partial** covers matches by ear, digits beyond 0 to 9, rarer marks, accents or unseen characters beside the mark, and not taking a whole match for a partial one.
+- **Deciding what's the same by ear** covers the marks and accents that are ignored, dividing a quotation at its dots, and that every exact match is also one by ear.
+- **Laying out the report** covers its wording, numbering, summary and order, putting wrapped text on one line, and printing nothing extra.
 
-The tests compare the whole report with a separate model, on generated scripts and sheets that include malformed cues, with and without `--by-ear`. They do the same for `--lead-in`, on cues that have all three fields. They also run 3,000 cues against a 3 MB script, wrapped, with one paragraph to a line, by ear, and with lead-ins, and each run takes about a second. No rule is left to a check at run time.
-
-Sentence ends are a judgment, tuned for English. When in doubt the program keeps sentences together, as it does where a footnote mark follows the stop. But an abbreviation that it doesn't know, followed by a capital, ends a sentence early. The ones it knows are at the top of src/endings.stet. A `_` or `*` between a word and its full stop makes no difference, so `Roe _v_. Wade` stays together, but one after a stop can hide an initial or an abbreviation, as in `_J._ Smith` and `_i_._e_. Tom`. A name with a stop in it, such as "Yahoo! Japan", ends a sentence early too. Marks before a paragraph's first letter or digit, such as an opening `“…`, belong to its first sentence.
-
-A speech runs from “ to the next ”, or between straight double marks, paired in order within the paragraph. No stop inside it ends a sentence if that sentence has a word before the opening mark, and the first word after the closing mark, in the same paragraph, begins with a lowercase letter. So `She shouted “Stop! Thief!” and ran.` is one sentence. All other speech is divided at its stops, so that long speeches give short retakes. That includes speech in single marks, and speech that's never closed, so a retake from `She shouted ‘Stop! Thief!’ and ran.` is cut short.
-
-An aside runs between a pair of round or square brackets, and pairs may nest. No stop inside it ends a sentence that has a word before the opening bracket, so `The captain (God help him! He was only twenty) went below.` is one sentence. A stop that ends the outermost aside may still end the sentence, after the bracket. An aside that opens its sentence is divided at its stops, and so is the text after a bracket that's never closed in its paragraph. Dashes make no aside, since a pair can't be told from two single ones, so a retake from `The captain—God help him! I never liked him—went below.` is cut short.
-
-A list number is one or two digits and a full stop, between spaces or line breaks, that opens its paragraph, or is `1.` after a colon, or is one higher than the last list number in its paragraph. Its own stop never ends a sentence, and a stop just before it ends one if it would before a name. So `1. Heat the oven. 2. Mix the flour.` is two sentences, and `He had two rules: 1. Never lie, and 2. Never run.` is one. Other lists aren't known: in `Do this. 1. Heat it. 2. Mix it.`, each number goes with the sentence before it, and `**Rules:** 1. Never lie.` is cut after its number. And a number that only happens to be the next is taken for a list's, so `1. He lived at No. 2.` is cut after "No."
+`stet test --scripts` runs the tests. They compare the whole report with a separate model, on generated scripts and sheets, with and without each option. They also run 3,000 cues against a 3 MB script, which takes about a second. [NOTES.md](NOTES.md) has the rules that must always hold, and the finer points that this page leaves out.
