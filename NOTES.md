@@ -23,7 +23,7 @@ These are the ones that neither SPEC.md nor README.md gives.
 
 ### Matching
 - Two matches in one sentence are two passages, so a stale cue that has them is rejected.
-- A line break counts as a space, so "le" and "ft" on two lines don't match "left". The exceptions are after a hyphen, a soft hyphen or a zero-width space, and in writing such as Chinese that wraps anywhere. There each character counts as a word, and so does each wide digit or letter.
+- A line break counts as a space, so "le" and "ft" on two lines don't match "left". The exceptions are after a hyphen, a soft hyphen or a zero-width space, and in writing such as Chinese that wraps anywhere. Each wide digit or letter is a word by itself, as a Chinese character is.
 - A hyphen inside a word, with any quotation marks beside it, may or may not divide the word. So may a double quotation mark. "well-known" matches both "well known" and "wellknown", and un“real” both "un real" and "unreal". Rule 4 doesn't cover a single mark between two letters, whatever its shape, since that's spelling.
 - In telling whether a match is partial, accents and unseen characters are passed over, and wide digits and marks count, as does the fraction slash U+2044. A digit isn't a letter, so "1990" is whole in "1990's". A single mark between two characters of writing such as Chinese is a quotation mark.
 
@@ -35,11 +35,12 @@ These are the ones that neither SPEC.md nor README.md gives.
 
 ### Sentences
 - Every “ opens a speech, even inside another, and curly and straight marks are paired separately. A number counts as a word before or after a speech.
-- Round and square brackets are paired separately, and their wide forms count. A number, even a list's, counts as a word before an aside.
+- Round and square brackets are paired separately, and their wide forms count. A number, even a list's, counts as a word before an aside. A stop that ends the outermost aside may still end the sentence, after the bracket.
 - A list number has the digits 0 to 9, and `01.` is the same as `1.` Only spaces may come between it and the start of its paragraph, its colon, or the sentence that it follows. A paragraph's start and end count as line breaks.
 - A quotation mark such as ʼ, or an unseen character, doesn't count as a lead-in's letter, even if Unicode calls it one.
 
 ### The report
 - A retake lists its cues in the order of their places in the script, and then of the sheet. An exact match's place is that of its first word or punctuation mark, and any other's is that of its first word. Duplicate and conflicting cues are all kept, for the editor to settle.
+- A retake that comes straight after another has no lead-in, even if that other has only marks.
 - Rejections follow the retakes, in the sheet's order.
 - Control characters and direction marks in either file are printed as U+FFFD.

@@ -80,7 +80,7 @@ Both files are UTF-8, and a comment is a line that starts with `#` and a space.
 
 ## How a cue is placed
 
-A quotation matches whole words within one paragraph, and a hyphen, an apostrophe or other punctuation divides words. Line wrapping, quotation marks, dashes and capitals make no difference, but accents and other punctuation do. A single mark between two letters is spelling, so "we'll" isn't "well", and un‘real’ isn't "unreal".
+A quotation matches whole words within one paragraph, and a hyphen, an apostrophe or other punctuation divides words. In writing such as Chinese or Korean, each character is a word. Line wrapping, quotation marks, dashes and capitals make no difference, but accents and other punctuation do. A single mark between two letters is spelling, so "we'll" isn't "well", and un‘real’ isn't "unreal".
 
 - A cue that matches in the paragraph it names stays there. It's rejected if its matches there need different retakes.
 - Any other cue is *stale*, including one that names a paragraph which the script doesn't have. It's moved if exactly one passage in the script matches, and that match isn't partial. Otherwise it's rejected, with any matches as its candidates.
@@ -140,7 +140,7 @@ That prints:
     1 cue: 1 accepted (0 moved) in 1 retake, 0 rejected
 
 - If a retake starts its paragraph, the lead-in is the last sentence of the nearest earlier paragraph that has a letter or a digit, so a scene break such as `* * *` is passed over. The line names that paragraph, as in `Lead-in (paragraph 1):`. If there's no such paragraph, there's no lead-in.
-- A retake that comes straight after another has no lead-in, since no sentence is recorded twice. The narrator runs on from the retake above, even if that has only marks.
+- A retake that comes straight after another has no lead-in, since no sentence is recorded twice.
 
 ## Where sentences end
 
@@ -148,7 +148,7 @@ The rules are tuned for English. When in doubt the program keeps sentences toget
 
 - **The abbreviations** that it knows are at the top of src/endings.stet. A `_` or `*` before a full stop makes no difference, so `Roe _v_. Wade` stays together.
 - **A speech** runs from “ to the next ”, or between straight double marks, paired in order within the paragraph. It's kept whole if its sentence has a word before it, and the paragraph's next word begins with a lowercase letter, as in `She shouted “Stop! Thief!” and ran.` All other speech is divided at its stops, so that long speeches give short retakes.
-- **An aside** runs between round or square brackets, which may nest. It's kept whole if its sentence has a word before it, as in `The captain (God help him! He was twenty) went below.` A stop that ends the outermost aside may still end the sentence, after the bracket.
+- **An aside** runs between round or square brackets, which may nest. It's kept whole if its sentence has a word before it, as in `The captain (God help him! He was twenty) went below.`
 - **A list number** is one or two digits and a full stop, between spaces or line breaks. It has to open its paragraph, or be `1.` after a colon, or be one higher than the paragraph's last list number. Its own stop never ends a sentence, and a stop just before it ends one if it would before a name. So `1. Heat the oven. 2. Mix the flour.` is two sentences.
 
 These limits can cut a retake or a lead-in short, with no warning:
@@ -164,24 +164,21 @@ These limits can cut a retake or a lead-in short, with no warning:
 
 `stet prove` proves these for every run that prints its report:
 
-- **No cue is lost.** Each line of the sheet that isn't blank or a comment belongs to one cue, which ends up in one retake or one rejection, under its line number.
-- **A cue is rejected only for a reason that's true of it,** and a well-formed one that the rules can place is accepted.
-- **A cue that matches in the paragraph it names is never moved.** A stale one is moved only if just one passage matches, and that match isn't partial. Otherwise its candidates are all the matches.
-- **With `--by-ear`, cues are placed by the steps above,** and are marked exactly when they have no exact match in the paragraph where they're placed. A cue that's accepted in its own paragraph without the option goes to the same place with it.
-- **The search finds every match.** None starts or ends between two letters, except in writing such as Chinese or Korean, which may wrap anywhere. One that stops at the mark inside a word like "won't", or a number like "1,500", "3.5", "10:30" or "1/2", is partial.
-- **Line wrapping and quotation marks never hide an exact match** within a paragraph, even where a word wraps after a hyphen or has double marks inside it.
-- **No text in the script is skipped,** apart from comments and unseen characters that start a line. No line that could begin a paragraph is joined to the one above.
-- **A retake has just the sentences that its cues quote from.** Retakes are in reading order, and no sentence is in two.
-- **A lead-in is the sentence just before its retake,** passing over paragraphs with no letter or digit, and always has one itself. It's never part of a retake, and is only left out as described above. The option never changes where a cue goes, or whether it's accepted.
-- **The report shows** each retake's paragraph number, sentences and any lead-in, each correction, which cues were moved or placed by ear, and each rejection's reason and candidates.
+- No cue is lost. Each line of the sheet that isn't blank or a comment belongs to one cue, which is printed in a retake or a rejection, under its line number.
+- Each cue is placed by the rules above, with or without `--by-ear`, or is rejected for a reason that's true of it. So one that matches in the paragraph it names is never moved, and nor is one with several matches.
+- The search finds every exact match, and only whole words. If the spelling and punctuation are the same, line wrapping and quotation marks never hide one.
+- No text in the script is skipped, apart from comments and unseen characters that start a line. No line that could begin a paragraph is joined to the one above.
+- A retake has just the sentences that its cues quote from. Retakes are in reading order, and no sentence is in two.
+- Lead-ins follow the rules above, always have a letter or a digit, and never change where a cue goes.
+- The report shows each retake's sentences and any lead-in, each correction, which cues were moved or placed by ear, and each rejection's reason and candidates.
 
 Those proofs rest on these jobs, which are only tested:
 
-- **Finding where sentences end** covers all the rules for that, and that dividing a paragraph doesn't change its matches. In the proofs, a sentence is whatever the program takes for one.
-- **Reading the files** covers line endings with CR, paragraph numbers, backslashes in a cue, joining a wrapped cue, telling whether a script has one paragraph to a line, and not refusing a good script.
-- **Comparing characters** covers ignoring capitals and how an accent was typed, telling letters, digits and the rarer spaces and quotation marks apart, and dividing words at a space or an apostrophe.
-- **Telling which other matches are partial** covers matches by ear, digits beyond 0 to 9, rarer marks, accents or unseen characters beside the mark, and not taking a whole match for a partial one.
-- **Deciding what's the same by ear** covers the marks and accents that are ignored, dividing a quotation at its dots, and that every exact match is also one by ear.
-- **Laying out the report** covers its wording, numbering, summary and order, putting wrapped text on one line, and printing nothing extra.
+- The program finds where sentences end, without changing what matches. In the proofs, a sentence is whatever it takes for one.
+- It reads line endings with CR, paragraph numbers, backslashes and wrapped cues. It tells whether a script has one paragraph to a line, and refuses no good script.
+- It ignores capitals and how an accent was typed, knows letters, digits and the rarer spaces and marks, and divides words at a space or an apostrophe.
+- It tells partial matches from whole ones. All that's proved is that an exact match is partial if it stops at the mark in the likes of "won't", "1,500", "3.5", "10:30" or "1/2".
+- It decides what's the same by ear, which includes every exact match, and divides a quotation at its dots.
+- It words, numbers, orders and sums up the report, puts wrapped text on one line, and prints nothing extra.
 
 `stet test --scripts` runs the tests. They compare the whole report with a separate model, on generated scripts and sheets, with and without each option. They also run 3,000 cues against a 3 MB script, which takes about a second. [NOTES.md](NOTES.md) has the rules that must always hold, and the finer points that this page leaves out.
