@@ -35,15 +35,17 @@ fn is_stop(c: Char) -> Bool { c is '.' | '!' | '?' | '…' | '؟' | '।' or is_
 
 // A place where a sentence might end. The examples are from `“Stop!” (Anna ran.)`
 pub type Ending {
-  before: Str,   // the sentence so far: “Stop
-  stops: Str,    // !
-  closers: Str,  // ”
-  spaces: Str,
-  openers: Str,             // (
-  next_word: Str,           // Anna
+  before: Str,              // the sentence so far: “Stop
+  stops: Str,               // the run of stops: !
+  closers: Str,             // the marks that close along with it: ”
+  after: Str,               // the rest of the paragraph
   pub readonly stop: Size,  // where `stops` start in the paragraph
   pub readonly end: Size,   // where `closers` end, as the sentence would
 }
+
+// How the text goes on after an ending. In that example, `marks` is "(" and `word` is "Anna".
+// `start` is where the marks start in the paragraph, after any spaces.
+pub type Opening { pub readonly start: Size, marks: Str, word: Str }
 
 // Finds the next ending from `from` on, in the sentence that begins at `start`.
 pub fn Ending.find(paragraph: Str, start: Size, from: Size) -> Ending? {
@@ -55,18 +57,9 @@ pub fn Ending.find(paragraph: Str, start: Size, from: Size) -> Ending? {
   (stops, from_closers) = unicode.split_prefix_where(from_stops, is_stop)
   after = skip_closers(from_closers, is_wide(stops))
   closers = from_closers[..from_closers.size - after.size]
-  (spaces, from_openers) = unicode.split_prefix_where(after, c => c.is_space())
-  (openers, from_word) = unicode.split_prefix_where(from_openers, c => {
-    not characters.is_alphanumeric(c) and not is_stop(c)
-  })
-
-  (next_word, _) = unicode.split_prefix_where(from_word, c => is_spelling(c) or is_break(c))
   (stop, end) = (paragraph.size - from_stops.size, paragraph.size - after.size)
-  Ending { before: paragraph[start..stop], stops, closers, spaces, openers, next_word, stop, end }
+  Ending { before: paragraph[start..stop], stops, closers, after, stop, end }
 }
-
-// Where the paragraph goes on, after any spaces.
-pub fn Ending.next_start(self) -> Size { @end + @spaces.size }
 
 fn has_closing_shape(c: Char) -> Bool {
   unicode.category(c) is :close_punctuation | :final_punctuation
@@ -135,18 +128,29 @@ fn Ending.is_doubtful(self, last_word: Str) -> Bool {
     or abbreviations.has(last_word.lower_ascii())
 }
 
-// A letter that has no case counts as a capital. A digit doesn't, as in "No. 5".
-pub fn Ending.is_before_capital(self) -> Bool {
-  @next_word.chars.first() is some(letter) and not unicode.is_lower(letter)
+// Returns none if the text runs on without the space that a new sentence needs, as in "3.5".
+pub fn Ending.next_opening(self) -> Opening? {
+  (spaces, from_marks) = unicode.split_prefix_where(@after, c => c.is_space())
+  if spaces.is_empty() and not is_wide(@stops) { return none }
+
+  (marks, from_word) = unicode.split_prefix_where(from_marks, c => {
+    not characters.is_alphanumeric(c) and not is_stop(c)
+  })
+
+  (word, _) = unicode.split_prefix_where(from_word, c => is_spelling(c) or is_break(c))
+  Opening { start: @end + spaces.size, marks, word }
 }
 
-// Whether the sentence ends here, given that what follows could start another.
-pub fn Ending.is_final(self) -> Bool {
-  if @spaces.is_empty() and not is_wide(@stops) { return false }
+// A letter that has no case counts as a capital. A digit doesn't, as in "No. 5".
+pub fn Opening.has_capital(self) -> Bool {
+  @word.chars.first() is some(letter) and not unicode.is_lower(letter)
+}
 
+// Whether the sentence ends here, given that `next` could start another.
+pub fn Ending.is_final(self, next: Opening) -> Bool {
   last_words = @last_words()
   if @stops == "." and last_words.any(word => titles.has(word.lower_ascii())) { return false }
 
-  is_new_speech = not @closers.is_empty() and @openers.chars.any(characters.is_quotation_mark)
-  not last_words.any(word => @is_doubtful(word)) or is_new_speech or opening_words.has(@next_word)
+  is_new_speech = not @closers.is_empty() and next.marks.chars.any(characters.is_quotation_mark)
+  not last_words.any(word => @is_doubtful(word)) or is_new_speech or opening_words.has(next.word)
 }

@@ -91,10 +91,10 @@ pub type InsetTracker { remaining: [Inset] }
 // `insets` are from `find_all`. One that opens before the sentence's first word doesn't count, so
 // it's divided at its stops like any other text.
 pub fn InsetTracker.new(insets: [Inset], first_word: Size) -> InsetTracker {
-  InsetTracker { remaining: opening_from(insets, first_word) }
+  InsetTracker { remaining: insets_from(insets, first_word) }
 }
 
-fn opening_from(insets: [Inset], at: Size) -> [Inset] {
+fn insets_from(insets: [Inset], at: Size) -> [Inset] {
   insets[insets.partition_point(inset => inset.open < at)..]
 }
 
@@ -115,7 +115,7 @@ fn Inset.has_closed_by(self, ending: Ending) -> Bool {
   }
 }
 
-pub fn InsetTracker.is_list_number_after(self, ending: Ending) -> Bool {
-  next = opening_from(@remaining, ending.end).first() else return false
-  next.kind is :list_number and next.open == ending.next_start()
+pub fn InsetTracker.has_list_number_at(self, at: Size) -> Bool {
+  next = insets_from(@remaining, at).first() else return false
+  next.kind is :list_number and next.open == at
 }

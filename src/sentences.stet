@@ -43,8 +43,9 @@ fn sentence_size(paragraph: Str, start: Size, all_insets: [Inset]) -> Size {
     at = ending.end
     if tracker.encloses(ending) { continue }
 
-    could_start = ending.is_before_capital() or tracker.is_list_number_after(ending)
-    if could_start and ending.is_final() {
+    next = ending.next_opening() else continue
+    could_start = next.has_capital() or tracker.has_list_number_at(next.start)
+    if could_start and ending.is_final(next) {
       size = at - start
       if not characters.has_word(text[size..]) { return text.size }
 
